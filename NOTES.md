@@ -1,0 +1,20 @@
+# Notes
+
+## Open questions about the spec
+- **Should a refused job be tried again when another job gives its money back?** Here it isn't. A
+  refusal is final for the run, even if what the job lacked was held by a job that was later undone.
+- **Does a step fail if its node never answers?** Here it does, after a few tries, and that step is
+  canceled along with the earlier ones, since its request may still arrive. So a bad network can
+  undo a job that there was money for.
+
+## What must always hold
+1. Once the network settles, every job holds its money, its materials and its appointment, or it
+   holds none of them.
+2. What an undone job held comes back exactly once. Nothing is lost or made up: what's left and what
+   jobs hold add up to what was supplied.
+3. A cancellation that arrives ahead of its request is remembered, even through a crash, and the
+   late request takes nothing.
+4. A reservation is refused whenever the remaining grant money can't cover it, and only then. Nor is
+   stock oversold, or an installer booked twice for one day.
+5. A repeated message changes nothing, so no job is charged twice.
+6. Once the faults stop, every job finishes.
