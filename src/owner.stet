@@ -1,0 +1,182 @@
+// The rules of a node that owns a step. The grant office, the depot and the scheduler all follow
+// them, each with its own supplies.
+import ./protocol { Amount, Answer, Bundle, Item, JobId, Need, Order, meets }
+
+pub type Shortage = too_little(item: Item, left: Amount) | none_free
+
+// What a node has saved about a job. A record is never deleted, since a request may still be on its
+// way, and it would then look new.
+pub type Record =
+  | holding(Bundle)
+  | refused(Shortage)
+  | released(Bundle)
+  | canceled_early  // The cancellation arrived before any request.
+
+pub table answer_for(record: Record) -> Answer {
+  :holding(_)                     => :granted
+  :refused(_)                     => :refused
+  :released(_) or :canceled_early => :canceled
+}
+
+// All that survives a crash. Each order writes at most one record, before it's answered.
+pub data Disk { supplied: List<Amount>, records: Map<JobId, Record> = Map() }
+
+// `left` is only in memory, and is worked out again after a crash.
+pub type Owner { pub readonly disk: Disk, pub readonly left: List<Amount> }
+  claim @left.size == @disk.supplied.size
+  // What's left and what jobs hold add up to what was supplied. No Amount is negative, so nothing
+  // is ever overspent.
+  claim every item in 0..@left.size {
+    @left[item] + total_held(@disk.records, item) == @disk.supplied[item]
+  }
+
+spec fn held(record: Record, item: Item) -> Int {
+  if record is :holding(bundle) { amount_in(bundle, item) } else { 0 }
+}
+
+spec fn amount_in(bundle: Bundle, item: Item) -> Int { bundle.get(item) else 0 }
+
+pub spec fn total_held(records: Map<JobId, Record>, item: Item) -> Int {
+  records.values().sum(record => held(record, item))
+}
+
+spec fn covers(left: [Amount], need: Need) -> Bool {
+  match need {
+    :all_of(bundle) => every item, amount in bundle { item < left.size and amount <= left[item] }
+    :one_of(first, end) => any item in first..end { item < left.size and left[item] > 0 }
+  }
+}
+
+pub fn Owner.new(supplied: [Amount]) -> Owner {
+  claim result.disk.supplied == supplied and result.disk.records.is_empty()
+
+  Owner { disk: Disk { supplied: copy supplied }, left: copy supplied }
+}
+
+pub fn Owner.record(self, job: JobId) -> read Record? { @disk.records.get(job) }
+
+// Carries out an order, and returns the answer to send.
+pub fn Owner.handle(edit self, job: JobId, order: Order) -> Answer {
+  spec before = (old self).record(job)
+
+  // The answer tells the truth about what's saved.
+  claim @record(job) is some(record) and result == answer_for(record)
+
+  // A job's first request gets exactly what it asks for if what's left covers it, and is refused if
+  // not.
+  claim if before is none and order is :reserve(need) {
+    if covers(old @left, need) {
+      @record(job) is some(:holding(bundle)) and meets(bundle, need)
+    } else {
+      @record(job) is some(:refused(_))
+    }
+  }
+
+  // A request that's repeated, or that comes after its cancellation, takes no effect.
+  claim if before is not none and order is :reserve(_) { identical(self, old self) }
+
+  // A cancellation releases what's held, or is remembered if it's early, or else changes nothing.
+  claim if order is :cancel {
+    match before {
+      some(:holding(bundle)) => @record(job) is some(:released(given)) and identical(given, bundle)
+      none => @record(job) is some(:canceled_early)
+      else => identical(self, old self)
+    }
+  }
+
+  claim @disk.supplied == old @disk.supplied
+  claim every other: JobId {
+    other == job or identical(@record(other), (old self).record(other))
+  }
+
+  record: Record = match (order, @record(job)) {
+    (:reserve(need), none) => reserve(edit @left, need)
+    (:cancel, none) => :canceled_early
+    (:cancel, some(:holding(bundle))) => release(edit @left, bundle)
+    (_, some(unchanged)) => return answer_for(unchanged)
+  }
+
+  answer = answer_for(record)
+  @disk.records[job] = record
+  answer
+}
+
+fn reserve(edit left: List<Amount>, need: Need) -> Record {
+  bundle = choose(left, need) catch shortage { return :refused(shortage) }
+  deduct(edit left, bundle)
+  :holding(bundle)
+}
+
+// Picks what to hold for a job, or fails with the reason for refusing it.
+fn choose(left: [Amount], need: Need) -> Bundle fails Shortage {
+  claim succeeds == covers(left, need)
+  claim if succeeds { meets(result, need) and covers(left, :all_of(result)) }
+
+  match need {
+    :all_of(bundle) => {
+      for item, amount in bundle {
+        if amount > left[item] { fail Shortage.too_little(item, left[item]) }
+      }
+
+      bundle
+    }
+    :one_of(first, end) => {
+      for item in first..end {
+        if left[item] > 0 { return Map.of_pairs([(item, 1)]) }
+      }
+
+      fail Shortage.none_free
+    }
+  }
+}
+
+fn deduct(edit left: List<Amount>, bundle: Bundle) {
+  claim left.size == old left.size
+  claim every item in 0..left.size { left[item] == (old left)[item] - amount_in(bundle, item) }
+
+  for item, amount in bundle {
+    invariant every each in 0..left.size {
+      left[each] == (old left)[each] - if _rest.has(each) { 0 } else { amount_in(bundle, each) }
+    }
+
+    left[item] -= amount
+  }
+}
+
+fn release(edit left: List<Amount>, bundle: Bundle) -> Record {
+  claim left.size == old left.size
+  claim every item in 0..left.size { left[item] == (old left)[item] + amount_in(bundle, item) }
+  claim result is :released(given) and identical(given, bundle)
+
+  for item, amount in bundle {
+    invariant every each in 0..left.size {
+      left[each] == (old left)[each] + if _rest.has(each) { 0 } else { amount_in(bundle, each) }
+    }
+
+    left[item] += amount
+  }
+
+  :released(bundle)
+}
+
+// Throws away what's in memory, and starts again from the disk.
+pub fn Owner.reboot(edit self) {
+  // A crash makes the node forget nothing, including the cancellations that came early.
+  claim identical(@disk, old @disk) and @left == old @left
+
+  @left = recount(@disk)
+}
+
+fn recount(disk: Disk) -> List<Amount> {
+  claim result.size == disk.supplied.size
+  claim every item in 0..result.size {
+    result[item] + total_held(disk.records, item) == disk.supplied[item]
+  }
+
+  var left = copy disk.supplied
+  for _, record in disk.records {
+    if record is :holding(bundle) { deduct(edit left, bundle) }
+  }
+
+  left
+}
