@@ -4,6 +4,9 @@
 // A job's position in the plan.
 pub type JobId = Size
 
+// A job's steps, in the order that they're taken. A different node owns each.
+pub type Step = money | materials | installer
+
 // A position in one node's list of supplies: a budget, a material, or one day of one installer.
 pub type Item = Size
 
@@ -22,6 +25,22 @@ pub type Order = reserve(Need) | cancel
 // An answer says where the job stands, and not what one order did. So it's never ambiguous,
 // whichever order it answers and however often it's repeated.
 pub type Answer = granted | refused | canceled
+
+// An order goes to the node that owns `step`, and an answer comes from it.
+pub data Message { job: JobId, step: Step, body: Body }
+
+pub type Body = order(Order) | answer(Answer)
+
+// One value for each step.
+pub data ByStep<T> { money: T, materials: T, installer: T }
+
+pub fn ByStep.at(self, step: Step) -> edit T {
+  match step {
+    :money => @money
+    :materials => @materials
+    :installer => @installer
+  }
+}
 
 // Whether holding `bundle` gives a job exactly what it asked for.
 pub spec fn meets(bundle: Bundle, need: Need) -> Bool {
