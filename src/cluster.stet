@@ -4,7 +4,7 @@
 // often as it likes or never, so whatever holds for a Cluster holds on every network.
 import ./coordinator { Attempt, Coordinator, Phase, Timer, Tries }
 import ./owner { Owner, Record }
-import ./protocol { Amount, ByStep, JobId, Message, Need, Step }
+import ./protocol { Amount, ByStep, JobId, Message, Need, Step, meets }
 
 pub type Node = coordinator | owner(Step)
 pub type MessageId = Size
@@ -20,12 +20,103 @@ pub type Cluster {
   pub readonly owners: ByStep<Owner>,
   pub readonly messages: List<Message> = [],
 }
+  claim every job: JobId {
+    every step: Step {
+      is_in_step(@coordinator, job, step, @owners.at(step).record(job))
+    }
+  }
+  claim every message in @messages {
+    is_harmless(message, @coordinator, @owners.at(message.step).record(message.job))
+  }
+  // No message, timeout or crash makes a node forget a cancellation, or take or release anything a
+  // second time.
+  claim every method {
+    every job: JobId {
+      every step: Step { may_follow((old self).record(job, step), @record(job, step)) }
+    }
+  }
+  // A job that has finished stays as it is, so a home never loses what it was promised.
+  claim every method {
+    every job, phase in (old self).coordinator.phases {
+      if phase.is_finished() { @coordinator.phases.get(job) == phase }
+    }
+  }
+  // The supplies and the jobs stay as they were given.
+  claim every method {
+    identical(@coordinator.needs, (old self).coordinator.needs) and every step: Step {
+      @owners.at(step).disk.supplied == (old self).owners.at(step).disk.supplied
+    }
+  }
+
+// Once a record is written, its only change is from holding something to having released it.
+spec fn may_follow(before: Record?, after: Record?) -> Bool {
+  match (before, after) {
+    (none, _) => true
+    (some(:holding(held)), some(:released(given))) => identical(held, given)
+    else => identical(before, after)
+  }
+}
+
+// Whether what a step's owner has saved about a job agrees with the job's phase.
+spec fn is_in_step(coordinator: Coordinator, job: JobId, step: Step, record: Record?) -> Bool {
+  if job >= coordinator.phases.size { return record is none }
+  if record is some(:holding(bundle)) and not meets(bundle, coordinator.needs[job].at(step)) {
+    return false
+  }
+
+  match coordinator.phases[job] {
+    :asking(asked) if Int(step) < Int(asked) => record is some(:holding(_))
+    :asking(asked) if step == asked => record is none | some(:holding(_) | :refused(_))
+    :asking(_) => record is none
+    :complete => record is some(:holding(_))
+    :undoing(asked, _) => Int(step) <= Int(asked) or record is not some(:holding(_))
+    :undone(_) => record is not some(:holding(_))
+  }
+}
+
+// Whether a message would be safe to deliver now. Once it's written, that has to stay true for
+// good.
+spec fn is_harmless(message: Message, coordinator: Coordinator, record: Record?) -> Bool {
+  Message { job, step, body } = message
+  phase = coordinator.phases.get(job) else return false
+  match body {
+    // A request is either ignored, or is for a step that the coordinator still answers for.
+    :order(:reserve(need)) => identical(need, coordinator.needs[job].at(step))
+      and (record is not none or is_open(phase, step))
+    :order(:cancel) => phase is :undoing(_, _) | :undone(_)
+    :answer(:granted) => record is some(:holding(_) | :released(_))
+    :answer(:refused) => record is some(:refused(_))
+    :answer(:canceled) => record is some(:released(_) | :canceled_early)
+  }
+}
+
+spec fn is_open(phase: Phase, step: Step) -> Bool {
+  phase is :asking(asked) | :undoing(asked, _) and Int(step) <= Int(asked)
+}
+
+// Once the network settles, each job holds exactly what it asked for from all three nodes, or holds
+// nothing. That stays so whatever arrives later, since this is about every Cluster.
+pub proof fn all_or_nothing(cluster: Cluster, job: JobId) {
+  require cluster.is_settled(), job < cluster.coordinator.needs.size
+
+  claim every step: Step {
+    if cluster.phase(job) is :complete {
+      cluster.record(job, step) is some(:holding(bundle))
+        and meets(bundle, cluster.coordinator.needs[job].at(step))
+    } else {
+      cluster.record(job, step) is not some(:holding(_))
+    }
+  }
+}
 
 pub fn Cluster.new(
   supplies: ByStep<List<Amount>>,
   needs: [ByStep<Need>],
   max_tries: Tries,
 ) -> Cluster {
+  claim identical(result.coordinator.needs, needs)
+  claim every step: Step { result.owners.at(step).disk.supplied == supplies.at(step) }
+
   Cluster {
     coordinator: Coordinator.new(needs, max_tries),
     owners: ByStep {
@@ -87,6 +178,10 @@ fn Cluster.new_record(self, job: JobId, step: Step, before: Record?) -> Saved? {
 
 // Sends the order, if any, that the coordinator has just decided on.
 fn Cluster.follow_up(edit self, job: JobId, before: Phase, attempt: Attempt?) -> Reaction {
+  proved require if attempt is some(Attempt { message, .. }) {
+    is_harmless(message, @coordinator, @record(message.job, message.step))
+  }
+
   saved: Saved? = if @phase(job) == before { none } else { :phase(job, @phase(job)) }
   some(Attempt { message, timer }) = attempt else return Reaction { saved }
   @messages.push(message)
