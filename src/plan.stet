@@ -1,0 +1,122 @@
+// Reads the budgets, stock, calendars and jobs that the user supplies, and numbers them for the
+// nodes.
+import json { Json }
+import time
+import ./protocol { Amount, Bundle, ByStep, Item, Need }
+
+pub type Money = Decimal(2)
+type Funds = Money where it >= 0, "can't be negative"
+
+// Names are printed in the history, where a line break could pass for another event.
+type Name = Text where is_printable(it), "must be one line of text, and not blank"
+
+fn is_printable(name: Str) -> Bool {
+  not name.is_blank() and not name.chars.any(char => char.is_unsafe_to_print())
+}
+
+data PlanFile is Json {
+  budgets: Map<Name, Funds>,
+  stock: Map<Name, Amount>,
+  calendars: Map<Name, List<time.Date>>,
+  jobs: List<Job>,
+}
+
+data Job {
+  home: Name,
+  budget: Name,
+  cost: Funds,
+  materials: Map<Name, Amount>,
+  earliest: time.Date,
+  latest: time.Date,
+} where earliest <= latest, "`earliest` is after `latest`"
+
+pub data Appointment { date: time.Date, installer: Text }
+
+// `homes` and `needs` are indexed by JobId, and the other lists by Item.
+pub data Plan {
+  homes: List<Text>,
+  needs: List<ByStep<Need>>,
+  budgets: List<Text>,
+  materials: List<Text>,
+  appointments: List<Appointment>,
+  supplies: ByStep<List<Amount>>,
+}
+
+pub data Mistake { message: Text }
+
+pub fn parse(source: [u8]) -> Plan fails Mistake {
+  file = json.decode_strict<PlanFile>(source) catch e {
+    fail Mistake { message: if e.path == "" { "{e.reason}" } else { "{e.path}: {e.reason}" } }
+  }
+
+  budgets = file.budgets.keys()
+  materials = file.stock.keys()
+  appointments = list_appointments(file.calendars)
+  catalog = Catalog { budgets: numbered(budgets), materials: numbered(materials), appointments }
+
+  var homes = Set<Text>()
+  for job in file.jobs {
+    if not homes.add(job.home) {
+      fail Mistake { message: "there are two jobs for {job.home}" }
+    }
+  }
+
+  Plan {
+    homes: homes.keys(),
+    needs: file.jobs.map(job => catalog.needs_of(job)),
+    budgets: budgets.map(name => "{name}"),
+    materials: materials.map(name => "{name}"),
+    appointments,
+    supplies: ByStep {
+      money: file.budgets.values().map(funds => Amount(funds.units)),
+      materials: file.stock.values(),
+      installer: List.filled(appointments.size, Amount(1)),
+    },
+  }
+}
+
+// Sorts them by date, so that the days that suit a job are one range of Items.
+fn list_appointments(calendars: Map<Name, List<time.Date>>) -> List<Appointment> {
+  var appointments = List<Appointment>()
+  for installer, dates in calendars {
+    var seen = Set<time.Date>()
+    for date in dates {
+      if not seen.add(date) {
+        fail Mistake { message: "{installer}'s calendar has {date} twice" }
+      }
+
+      appointments.push(Appointment { date, installer })
+    }
+  }
+
+  appointments.sorted_by(appointment => appointment.date)
+}
+
+fn numbered(names: [Name]) -> Map<Text, Item> {
+  var items = Map<Text, Item>()
+  for item, name in names { items[name] = item }
+  items
+}
+
+type Catalog { budgets: Map<Text, Item>, materials: Map<Text, Item>, appointments: [Appointment] }
+
+fn Catalog.needs_of(self, job: Job) -> ByStep<Need> {
+  budget = @budgets.get(job.budget)
+    else fail Mistake { message: "{job.home}: there's no budget named {job.budget}" }
+
+  var materials: Bundle = Map()
+  for name, amount in job.materials {
+    item = @materials.get(name)
+      else fail Mistake { message: "{job.home}: the stock doesn't list {name}" }
+    materials[item] = amount
+  }
+
+  ByStep {
+    money: :all_of(Map.of_pairs([(budget, Amount(job.cost.units))])),
+    materials: :all_of(materials),
+    installer: :one_of(
+      @appointments.partition_point(each => each.date < job.earliest),
+      @appointments.partition_point(each => each.date <= job.latest),
+    ),
+  }
+}

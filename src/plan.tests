@@ -1,0 +1,53 @@
+const winter: [u8] = embed "../examples/winter.json"
+
+// The example, with one piece of its text replaced.
+fn edited(from: Str, to: Str) -> Plan { parse(winter.replace(from, to)) }
+
+fn mistake(from: Str, to: Str) -> Text {
+  _ = edited(from, to) catch e { return e.message }
+  "accepted"
+}
+
+test "supplies and needs are numbered, with money in cents" {
+  plan = parse(winter)
+  expect plan.budgets == ["County", "Winter fund"] and plan.supplies.money == [1_200_000, 600_000]
+  expect plan.supplies.materials == [40, 20, 30] and plan.supplies.installer == [1, 1, 1, 1]
+  expect plan.homes[1] == "3 Birch Lane"
+  expect plan.needs[1].money == :all_of(Map.of_pairs([(1, 275_050)]))
+  expect plan.needs[0].materials == :all_of(Map.of_pairs([(0, 14), (2, 6)]))
+}
+
+test "a job's days include the first and the last, however the calendars are ordered" {
+  plan = edited(`["2027-02-01", "2027-02-03"]`, `["9999-12-31", "2027-02-05", "2027-02-01"]`)
+  expect plan.appointments.map(each => "{each.installer} {each.date}")
+    == ["Ana 2027-02-01", "Ben 2027-02-03", "Ana 2027-02-05", "Ben 2027-02-10", "Ana 9999-12-31"]
+  expect plan.needs[0].installer == :one_of(0, 3)
+  expect plan.needs[4].installer == :one_of(4, 4)
+}
+
+test "each mistake is named" {
+  expect mistake("3 Birch Lane", "7 Dale View") == "there are two jobs for 7 Dale View"
+  expect mistake(`"County":`, `"City":`) == "12 Alder Road: there's no budget named County"
+  expect mistake(`"loft roll": 40`, `"wool": 40`)
+    == "12 Alder Road: the stock doesn't list loft roll"
+  expect mistake("2027-02-10", "2027-02-03") == "Ben's calendar has 2027-02-03 twice"
+  expect mistake(`"Ben"`, `"Ana"`) == "calendars.Ana: appears twice"
+  expect mistake("4200.00", "-1") == "jobs[0].cost: can't be negative"
+  expect mistake("4200.00", "0.001") == "jobs[0].cost: must have at most 2 digits after the point"
+  expect mistake("4200.00", "1e30") == "jobs[0].cost: is out of range"
+  expect mistake(`"loft roll": 14`, `"loft roll": -14`)
+    == "jobs[0].materials.loft roll: must be at least 0"
+  expect mistake("2027-02-05", "2027-01-05") == "jobs[0]: `earliest` is after `latest`"
+  expect mistake("Alder Road", `Alder\nRoad`)
+    == "jobs[0].home: must be one line of text, and not blank"
+  expect mistake(`"cost"`, `"price"`)
+    == "jobs[0].price: line 10: the name at column 52 isn't allowed here"
+}
+
+test "a damaged plan is read or refused, and never panics" (position: u16, new_byte: u8?) {
+  var source = copy winter
+  index = Int(position) % source.size
+  if new_byte is some(byte) { source[index] = byte } else { source.truncate(index) }
+  plan = parse(source) catch _ { return }
+  expect plan.homes.size == plan.needs.size
+}
