@@ -24,7 +24,7 @@ fn trip(faults: Faults, edit rng: random.Rng) -> Duration {
   if happens(faults.late, edit rng) { ordinary + up_to(faults.delay, edit rng) } else { ordinary }
 }
 
-fn happens(percent: Percent, edit rng: random.Rng) -> Bool { rng.below(100) < percent }
+pub fn happens(percent: Percent, edit rng: random.Rng) -> Bool { rng.below(100) < percent }
 
 // A random whole number of milliseconds.
 pub fn up_to(longest: Duration, edit rng: random.Rng) -> Duration {

@@ -2,14 +2,16 @@
 import random
 import ./cluster { Cluster, Input, MessageId, Node, Reaction, Saved }
 import ./coordinator { Timer, Tries }
-import ./network { Faults }
+import ./network { Faults, Percent }
 import ./plan { Plan }
 
 pub data Settings {
   seed: Int = 1,
   faults: Faults = Faults {},
-  gap: Duration = 1s,    // The time from one job's start to the next's.
-  storm: Duration = 1m,  // How long the faults go on after the last job starts.
+  crash: Percent = 0,       // The chance that a node crashes on each message or timer.
+  downtime: Duration = 5s,  // The longest that a crashed node stays down.
+  gap: Duration = 1s,       // The time from one job's start to the next's.
+  storm: Duration = 1m,     // How long the faults go on after the last job starts.
   tries: Tries = 3,
 }
 
@@ -19,12 +21,20 @@ pub data Event { time: Duration, happening: Happening }
 pub type Happening =
   | sent(MessageId, copies: Size)
   | received(MessageId, is_news: Bool)
+  | missed(MessageId)  // It arrived while its recipient was down.
   | saved(Saved)
+  | crashed(Node, CrashPoint)
+  | restarted(Node)
+
+// How far a node gets with an input before it crashes. A save is all or nothing.
+pub type CrashPoint = before_saving | before_sending | after_sending
 
 pub data Run { cluster: Cluster, history: List<Event> }
 
+type Task = input(Input) | restart(Node)
+
 // `order` breaks ties, first come first served.
-type Scheduled { time: Duration, order: Size, input: Input }
+type Scheduled { time: Duration, order: Size, task: Task }
 
 fn is_sooner(a: Scheduled, b: Scheduled) -> Bool { (a.time, a.order) < (b.time, b.order) }
 
@@ -33,25 +43,30 @@ type Simulation {
   cluster: Cluster,
   rng: random.Rng,
   calm_from: Duration,
+  down: Set<Node> = Set(),
   now: Duration = 0s,
   agenda: Heap<Scheduled> = Heap(),
   scheduled: Size = 0,
   history: List<Event> = [],
 }
 
-// Runs until no message is on its way and no timer is set.
+// Runs until every node is up, no message is on its way and no timer is set.
 pub fn run(plan: Plan, settings: Settings) -> Run {
+  last_start = settings.gap * max(plan.needs.size - 1, 0)
   var simulation = Simulation {
     settings,
     cluster: Cluster.new(plan.supplies, plan.needs, settings.tries),
     rng: random.new(settings.seed),
-    calm_from: settings.gap * max(plan.needs.size - 1, 0) + settings.storm,
+    calm_from: last_start + settings.storm,
   }
 
   simulation.start(:coordinator)
   while simulation.agenda.pop(is_sooner) is some(next) {
     simulation.now = next.time
-    simulation.handle(next.input)
+    match next.task {
+      :input(input) => simulation.handle(input)
+      :restart(node) => simulation.restart(node)
+    }
   }
 
   if not simulation.cluster.is_settled() { panic("an unfinished job always has a timer") }
@@ -60,29 +75,66 @@ pub fn run(plan: Plan, settings: Settings) -> Run {
 
 fn Simulation.start(edit self, node: Node) {
   for timer in @cluster.restart(node) {
-    @schedule(max(@now, @settings.gap * timer.job), :timer(timer))
+    @schedule(max(@now, @settings.gap * timer.job), :input(:timer(timer)))
   }
 }
 
 fn Simulation.handle(edit self, input: Input) {
+  node = @cluster.recipient(input)
+  if @down.has(node) {
+    :message(id) = input else panic("a crash clears the node's timers")
+    return @log(:missed(id))
+  }
+
+  crash = @choose_crash()
+  if crash == :before_saving {
+    @crash(node, :before_saving)
+    if input is :message(id) { @log(:missed(id)) }
+    return
+  }
+
   reaction = @cluster.react(input)
   if input is :message(id) { @log(:received(id, is_news: reaction.saved is not none)) }
   if reaction.saved is some(saved) { @log(:saved(saved)) }
+  if crash == :before_sending { return @crash(node, :before_sending) }
+
   if reaction.sent is some(id) { @send(id) }
-  if reaction.timer is some(timer) { @schedule(@now + timer.wait(), :timer(timer)) }
+  if reaction.timer is some(timer) { @schedule(@now + timer.wait(), :input(:timer(timer))) }
+  if crash == :after_sending { @crash(node, :after_sending) }
+}
+
+fn Simulation.choose_crash(edit self) -> CrashPoint? {
+  if @is_calm() or not network.happens(@settings.crash, edit @rng) { return none }
+  @rng.choice(CrashPoint.all)
+}
+
+fn Simulation.crash(edit self, node: Node, point: CrashPoint) {
+  @log(:crashed(node, point))
+  _ = @down.add(node)
+  if node is :coordinator {
+    @agenda.retain(each => each.task is not :input(:timer(_)), is_sooner)
+  }
+
+  @schedule(min(@now + network.up_to(@settings.downtime, edit @rng), @calm_from), :restart(node))
+}
+
+fn Simulation.restart(edit self, node: Node) {
+  @log(:restarted(node))
+  _ = @down.swap_remove(node)
+  @start(node)
 }
 
 fn Simulation.send(edit self, id: MessageId) {
   faults = if @is_calm() { Faults {} } else { @settings.faults }
   trips = network.trips(faults, edit @rng)
   @log(:sent(id, copies: trips.size))
-  for trip in trips { @schedule(@now + trip, :message(id)) }
+  for trip in trips { @schedule(@now + trip, :input(:message(id))) }
 }
 
 fn Simulation.is_calm(self) -> Bool { @now >= @calm_from }
 
-fn Simulation.schedule(edit self, time: Duration, input: Input) {
-  @agenda.push(Scheduled { time, order: @scheduled, input }, is_sooner)
+fn Simulation.schedule(edit self, time: Duration, task: Task) {
+  @agenda.push(Scheduled { time, order: @scheduled, task }, is_sooner)
   @scheduled += 1
 }
 

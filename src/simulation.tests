@@ -74,9 +74,76 @@ test "every run settles and passes the audit" (
   late: network.Percent,
   delay_ms: u16,
   gap_ms: u16,
+  crash: network.Percent,
+  downtime_ms: u16,
   tries: Tries,
 ) {
   given = plan.parse(winter)
   faults = Faults { loss, repeat, late, delay: Duration.from_ms(delay_ms) }
-  audit(given, run(given, Settings { seed, faults, gap: Duration.from_ms(gap_ms), tries }))
+  (gap, downtime) = (Duration.from_ms(gap_ms), Duration.from_ms(downtime_ms))
+  audit(given, run(given, Settings { seed, faults, crash, downtime, gap, tries }))
+}
+
+fn stormy(seed: Int) -> Settings {
+  Settings {
+    seed,
+    faults: Faults { loss: 20, repeat: 20, late: 30, delay: 20s },
+    crash: 15,
+    gap: 3s,
+  }
+}
+
+test "a node does nothing while it's down, and always comes back" (seed: Int) {
+  outcome = run(plan.parse(winter), stormy(seed))
+  var down = Set<Node>()
+  for event in outcome.history {
+    match event.happening {
+      :crashed(node, _) => expect down.add(node)
+      :restarted(node) => expect down.swap_remove(node)
+      :received(id, _) => expect not down.has(outcome.cluster.recipient(:message(id)))
+      :missed(id) => expect down.has(outcome.cluster.recipient(:message(id)))
+      :sent(id, _) => expect not down.has(sender(outcome.cluster.messages[id]))
+      :saved(_) => {}
+    }
+  }
+
+  expect down.is_empty()
+}
+
+fn sender(message: protocol.Message) -> Node {
+  if message.body is :order(_) { :coordinator } else { :owner(message.step) }
+}
+
+// Whether a request ever arrived after its node had noted the cancellation and then restarted.
+fn has_request_after_cancel_and_crash(outcome: Run) -> Bool {
+  var noted = Set<(Int, Step)>(), survived = Set<(Int, Step)>()
+  for event in outcome.history {
+    match event.happening {
+      :saved(:record(job, step, :canceled_early)) => _ = noted.add((job, step))
+      :restarted(:owner(restarted)) => survived.add_all(noted.filter(each => each.1 == restarted))
+      :received(id, _) => {
+        message = outcome.cluster.messages[id]
+        if message.body is :order(:reserve(_)) and survived.has((message.job, message.step)) {
+          return true
+        }
+      }
+      else => {}
+    }
+  }
+
+  false
+}
+
+test "the simulation reaches the hard cases" {
+  given = plan.parse(winter)
+  outcomes = List.filled_by(300, seed => run(given, stormy(seed)))
+  for outcome in outcomes { audit(given, outcome) }
+  expect outcomes.any(has_request_after_cancel_and_crash)
+
+  nodes: List<Node> = [:coordinator, :owner(:money), :owner(:materials), :owner(:installer)]
+  for node in nodes {
+    for point in CrashPoint.all {
+      expect outcomes.any(outcome => outcome.history.any(e => e.happening == :crashed(node, point)))
+    }
+  }
 }
