@@ -134,10 +134,15 @@ pub fn Cluster.record(self, job: JobId, step: Step) -> read Record? { @owners.at
 pub fn Cluster.is_settled(self) -> Bool { @coordinator.phases.all(phase => phase.is_finished()) }
 
 pub fn Cluster.recipient(self, input: Input) -> Node {
-  match input {
-    :message(id) if @messages[id].body is :order(_) => :owner(@messages[id].step)
-    else => :coordinator
-  }
+  if input is :message(id) { recipient_of(@messages[id]) } else { :coordinator }
+}
+
+pub fn recipient_of(message: Message) -> Node {
+  if message.body is :order(_) { :owner(message.step) } else { :coordinator }
+}
+
+pub fn sender_of(message: Message) -> Node {
+  if message.body is :order(_) { :coordinator } else { :owner(message.step) }
 }
 
 // Has the input's recipient act on it.

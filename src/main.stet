@@ -3,10 +3,12 @@ import cli
 import io
 import system
 import ./coordinator { Tries }
+import ./history
 import ./network { Faults, Percent }
-import ./plan
+import ./plan { Plan }
+import ./protocol { JobId }
 import ./report
-import ./simulation { Settings }
+import ./simulation { Run, Settings }
 
 type Span = Duration where it >= 0s, "can't be negative"
 
@@ -14,6 +16,9 @@ type Span = Duration where it >= 0s, "can't be negative"
 // that misbehaves while nodes crash.
 data Options {
   plan: cli.File,        // a JSON file of budgets, stock, calendars and jobs
+  history: Bool,         // show each decision and crash before the report
+  messages: Bool,        // show the history with every message too
+  job: Text?,            // show only this home's history and outcome
   seed: Int = 1,         // picks the faults; the same seed repeats a run
   calm: Bool,            // run with no faults, whatever the other options say
   loss: Percent = 10,    // the share of messages that are lost
@@ -29,6 +34,7 @@ data Options {
 
 Options is cli.Cli {
   plan as "PLAN"
+  job as "--job HOME"
   loss as "--loss PERCENT"
   repeat as "--repeat PERCENT"
   late as "--late PERCENT"
@@ -42,6 +48,17 @@ fn Options.settings(self) -> Settings {
   Settings { ..calm, faults, crash: @crash, downtime: @downtime, storm: @storm }
 }
 
+fn output(options: Options, given: Plan, run: Run, job: JobId?) -> Text {
+  ending = if job is some(id) {
+    report.one_job(given, run.cluster, id)
+  } else {
+    report.whole(given, run)
+  }
+
+  if not options.history and not options.messages and job is none { return ending }
+  history.render(given, run, history.View { job, shows_messages: options.messages }) + "\n" + ending
+}
+
 fn report_error(exit_code: u8, message: Str) -> u8 {
   io.report(exit_code, "retrofit: {system.unquoted_line(message)}")
 }
@@ -50,8 +67,13 @@ fn main() -> u8 {
   options = cli.read<Options>("retrofit") catch e { return cli.report(e) }
   source = io.read(options.plan.path()) catch e { return report_error(2, "{e}") }
   given = plan.parse(source) catch e { return report_error(1, "{options.plan}: {e.message}") }
+  var job: JobId? = none
+  if options.job is some(home) {
+    job = given.homes.find(home) else return report_error(2, "the plan has no job for {home}")
+  }
+
   run = simulation.run(given, options.settings())
-  io.with_stdout(print => print(report.whole(given, run))) catch e {
+  io.with_stdout(print => print(output(options, given, run, job))) catch e {
     return report_error(3, "the output is incomplete: {e}")
   }
 

@@ -3,6 +3,7 @@ import server/scenarios { CommandResult, run_command, start_command }
 
 const winter: [u8] = embed "../examples/winter.json"
 const calm_report: [u8] = embed "../test/winter-calm.out"
+const birch_history: [u8] = embed "../test/winter-birch.out"
 
 // The largest amount of money that a plan can hold.
 const fortune = `{"budgets": {"All": 92233720368547758.07}, "stock": {}, `
@@ -24,6 +25,27 @@ fn with_tool(scene: fn()) {
 test "the example's report" with scenarios {
   with_tool(() => {
     expect run_command("winter --calm") == CommandResult { stdout: calm_report.utf8_lossy() }
+  })
+}
+
+test "one job's history, where a cancellation overtakes its request" with scenarios {
+  with_tool(() => {
+    expect run_command(`winter --seed 80 --late 30 --crash 10 --tries 1 --job "3 Birch Lane"`)
+      == CommandResult { stdout: birch_history.utf8_lossy() }
+  })
+}
+
+test "the history comes before the report, and has the messages only if they're asked for"
+    with scenarios {
+  with_tool(() => {
+    decisions = run_command("winter --calm --history").stdout
+    everything = run_command("winter --calm --messages").stdout
+    for output in [decisions, everything] {
+      expect output.ends_with(calm_report) and output.contains("releases 12 loft roll")
+    }
+
+    request = "sends #1 to the grant office: reserve 4,200.00 from County\n"
+    expect everything.contains(request) and not decisions.contains("sends")
   })
 }
 
@@ -58,6 +80,8 @@ test "each exit code" with scenarios {
 
     expect run_command("x")
       == CommandResult { exit_code: 2, stderr: "retrofit: \"x\": no such file or folder\n" }
+    expect run_command("winter --job Nowhere")
+      == CommandResult { exit_code: 2, stderr: "retrofit: the plan has no job for Nowhere\n" }
     expect run_command("winter {each("--loss 101", "--tries 0", "--gap=-1s")}").exit_code == 2
 
     process = start_command("winter")

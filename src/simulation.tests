@@ -102,16 +102,12 @@ test "a node does nothing while it's down, and always comes back" (seed: Int) {
       :restarted(node) => expect down.swap_remove(node)
       :received(id, _) => expect not down.has(outcome.cluster.recipient(:message(id)))
       :missed(id) => expect down.has(outcome.cluster.recipient(:message(id)))
-      :sent(id, _) => expect not down.has(sender(outcome.cluster.messages[id]))
+      :sent(id, _) => expect not down.has(cluster.sender_of(outcome.cluster.messages[id]))
       :saved(_) => {}
     }
   }
 
   expect down.is_empty()
-}
-
-fn sender(message: protocol.Message) -> Node {
-  if message.body is :order(_) { :coordinator } else { :owner(message.step) }
 }
 
 // Whether a request ever arrived after its node had noted the cancellation and then restarted.
