@@ -26,7 +26,7 @@ data Options {
   late: Percent = 10,    // the share that are held up
   delay: Span = 15s,     // the longest that one is held up
   crash: Percent = 4,    // the chance that a node crashes each time it acts
-  downtime: Span = 4s,   // the longest that a crashed node stays down
+  downtime: Span = 4s,   // the longest that a crashed node waits before it boots
   storm: Span = 1m,      // how long the faults go on after the last job starts
   gap: Span = 1s,        // the time from one job's start to the next's
   tries: Tries = 4,      // how often a request is sent before its job is undone

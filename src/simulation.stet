@@ -9,7 +9,7 @@ pub data Settings {
   seed: Int = 1,
   faults: Faults = Faults {},
   crash: Percent = 0,       // The chance that a node crashes on each message or timer.
-  downtime: Duration = 5s,  // The longest that a crashed node stays down.
+  downtime: Duration = 5s,  // The longest that a crashed node stays down, before it boots.
   gap: Duration = 1s,       // The time from one job's start to the next's.
   storm: Duration = 1m,     // How long the faults go on after the last job starts.
   tries: Tries = 3,
@@ -30,6 +30,9 @@ pub type Happening =
 pub type CrashPoint = before_saving | before_sending | after_sending
 
 pub data Run { cluster: Cluster, history: List<Event> }
+
+// Without this, a node that crashed as soon as it restarted could keep the clock from moving.
+const boot_time = 100ms
 
 type Task = input(Input) | restart(Node)
 
@@ -115,7 +118,8 @@ fn Simulation.crash(edit self, node: Node, point: CrashPoint) {
     @agenda.retain(each => each.task is not :input(:timer(_)), is_sooner)
   }
 
-  @schedule(min(@now + network.up_to(@settings.downtime, edit @rng), @calm_from), :restart(node))
+  back = @now + network.up_to(@settings.downtime, edit @rng) + boot_time
+  @schedule(min(back, @calm_from), :restart(node))
 }
 
 fn Simulation.restart(edit self, node: Node) {

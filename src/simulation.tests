@@ -60,6 +60,11 @@ test "if every message is lost until the storm ends, every job is undone after i
   }
 }
 
+test "a run ends even if nodes crash at every chance and come straight back" {
+  given = plan.parse(winter)
+  audit(given, run(given, Settings { crash: 100, downtime: 0s }))
+}
+
 test "a seed repeats its run, and another seed gives another" {
   given = plan.parse(winter)
   settings = Settings { faults: Faults { loss: 20, repeat: 20, late: 20, delay: 10s } }
