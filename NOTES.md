@@ -18,3 +18,18 @@
    stock oversold, or an installer booked twice for one day.
 5. A repeated message changes nothing, so no job is charged twice.
 6. Once the faults stop, every job finishes.
+
+## Other rules
+- Jobs start in the plan's order, `--gap` apart, and overlap. Scarce supplies go to whichever request
+  arrives first.
+- Each job draws on one budget. Its materials are granted together or not at all.
+- A job may cost nothing or need no materials. It still takes all three steps.
+- If several installers are free on the earliest day, the one listed first gets the job.
+- Money has two decimal places and no currency. Names are compared exactly, including their case.
+- A plan is refused if it has an unknown field, a negative amount, a blank or unprintable name, two
+  jobs for one home, a date twice in one calendar, a job whose `earliest` is after its `latest`, or
+  a job that names a budget or material that isn't listed.
+- Faults stop `--storm` after the last job starts, and any node that's down restarts then. Messages
+  that are already held up still arrive late.
+- A coordinator that restarts counts its tries from the start again.
+- The report counts a message as lost if the network dropped it, or it reached a node that was down.
