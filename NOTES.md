@@ -20,8 +20,8 @@
 6. Once the faults stop, every job finishes.
 
 ## Other rules
-- Jobs start in the plan's order, `--gap` apart, and overlap. Scarce supplies go to whichever request
-  arrives first.
+- Jobs start in the plan's order, `--gap` apart, and overlap. Scarce supplies go to whichever
+  request arrives first.
 - Each job draws on one budget. Its materials are granted together or not at all.
 - A job may cost nothing or need no materials. It still takes all three steps.
 - If several installers are free on the earliest day, the one listed first gets the job.

@@ -71,7 +71,8 @@ free from `earliest` to `latest`.
   waits 1, 2, 4 and then 8 seconds for an answer. It gives up on a request after `--tries` tries,
   and never on a cancellation. A crash loses its timers, so it sends each open order again.
 - **The simulation** (src/simulation.stet) can crash a node before it saves, between saving and
-  sending, or after both. It assumes that a save is all or nothing, and that messages aren't garbled.
+  sending, or after both. It assumes that a save is all or nothing, and that messages aren't
+  garbled.
 
 ## What's proved
 
@@ -82,7 +83,8 @@ restarts. They're proved of the nodes that the program runs (src/cluster.stet an
   holds nothing. No later message changes that.
 - What's left and what jobs hold always add up to what was supplied, and nothing is overspent.
 - A job takes from a node at most once, and what it took is released at most once.
-- A cancellation that comes first is remembered through restarts, and the late request takes nothing.
+- A cancellation that comes first is remembered through restarts, and the late request takes
+  nothing.
 - Unless it was canceled first, a job's first request to a node is granted if what's left covers it,
   and refused if not.
 
