@@ -148,3 +148,75 @@ test "the simulation reaches the hard cases" {
     }
   }
 }
+
+// Passes the first job's messages along until message `id` is written, and then delivers that to a
+// node that crashes at `point`. The history and the agenda have only what that delivery added.
+fn crash_on(id: MessageId, point: CrashPoint) -> Simulation {
+  given = plan.parse(winter)
+  for seed in 0..100 {
+    var simulation = Simulation {
+      settings: Settings {},
+      cluster: Cluster.new(given.supplies, given.needs, 3),
+      rng: random.new(seed),
+      calm_from: 1h,
+    }
+
+    simulation.handle(:timer(simulation.cluster.coordinator.resume()[0]))
+    for earlier in 0..id { simulation.handle(:message(earlier)) }
+    simulation.history.clear()
+    simulation.agenda.clear()
+
+    simulation.settings.crash = 100
+    simulation.handle(:message(id))
+    if simulation.happenings().any(each => each is :crashed(_, at) and at == point) {
+      return simulation
+    }
+  }
+
+  panic("some seed crashes at each point")
+}
+
+fn Simulation.happenings(self) -> List<Happening> { @history.map(event => event.happening) }
+
+fn Simulation.tasks(self) -> List<Task> {
+  @agenda.unordered().sorted_by(each => each.time).map(each => each.task)
+}
+
+const office: Node = :owner(:money)
+
+test "an owner that crashes before saving has taken nothing and sent nothing" {
+  after = crash_on(0, :before_saving)
+  expect after.happenings() == [:crashed(office, :before_saving), :missed(0)]
+  expect after.cluster.record(0, :money) is none and after.tasks() == [:restart(office)]
+}
+
+test "an owner that crashes between saving and sending holds the money, and nobody is told" {
+  after = crash_on(0, :before_sending)
+  held: Saved = :record(0, :money, :holding(Map.of_pairs([(0, 420_000)])))
+  expect after.happenings()
+    == [:received(0, is_news: true), :saved(held), :crashed(office, :before_sending)]
+  expect after.cluster.record(0, :money) is some(:holding(_))
+  expect after.tasks() == [:restart(office)]
+}
+
+test "an owner that crashes after sending has its answer on the way" {
+  after = crash_on(0, :after_sending)
+  expect after.happenings()
+    is [:received(0, true), :saved(_), :sent(1, 1), :crashed(:owner(:money), :after_sending)]
+  expect after.tasks() == [:input(:message(1)), :restart(office)]
+}
+
+test "a coordinator's crash stops it at the same three points, and loses its timer" {
+  unsaved = crash_on(1, :before_saving)
+  expect unsaved.happenings() == [:crashed(:coordinator, :before_saving), :missed(1)]
+  expect unsaved.cluster.phase(0) == :asking(:money) and unsaved.tasks() == [:restart(:coordinator)]
+
+  saving: List<Happening> = [:received(1, is_news: true), :saved(:phase(0, :asking(:materials)))]
+  unsent = crash_on(1, :before_sending)
+  expect unsent.happenings() == saving + [:crashed(:coordinator, :before_sending)]
+  expect unsent.tasks() == [:restart(:coordinator)]
+
+  sent = crash_on(1, :after_sending)
+  expect sent.happenings() == saving + [:sent(2, copies: 1), :crashed(:coordinator, :after_sending)]
+  expect sent.tasks() == [:input(:message(2)), :restart(:coordinator)]
+}
