@@ -1,5 +1,6 @@
 import ./coordinator { Failure }
 import ./protocol { Step }
+import ./timeline
 
 const winter: [u8] = embed "../examples/winter.json"
 
@@ -60,6 +61,38 @@ test "if every message is lost until the storm ends, every job is undone after i
   }
 }
 
+// Six jobs that are 10s apart have all started at 50s.
+test "the storm lasts until --storm after the last job starts, and no longer" {
+  settings = Settings { faults: Faults { loss: 100 }, gap: 10s, storm: each(0s, 1ms, 7s, 30s) }
+  for event in run(plan.parse(winter), settings).history {
+    :sent(_, copies) = event.happening else continue
+    expect copies == if event.time < 50s + settings.storm { 0 } else { 1 }
+  }
+}
+
+test "a node that's down when the storm ends restarts then" {
+  outcome = run(plan.parse(winter), Settings { crash: 100, downtime: 1000h, gap: 10s, storm: 7s })
+  restarts = outcome.history.filter(event => event.happening is :restarted(_))
+  expect restarts.size > 0 and restarts.all(event => event.time == 57s)
+}
+
+test "a message that's held up in the storm still arrives after it" {
+  settings = Settings { faults: Faults { late: 100, delay: 1000h }, gap: 0s, storm: 1ms }
+  outcome = run(plan.parse(winter), settings)
+  timeline.check(outcome, settings)
+  expect outcome.history.count(event => event.time > 1m and event.happening is :received(0..6, _))
+    == 6
+}
+
+test "outages vary from the time that it takes to boot, up to the downtime more" {
+  outcome = run(plan.parse(winter), Settings { crash: 100, downtime: 2s, storm: 10m })
+  times = outcome.history
+    .filter(event => event.happening is :crashed(:coordinator, _) | :restarted(:coordinator))
+    .map(event => event.time)
+  outages = times.chunks(2).map(pair => pair[1] - pair[0])
+  expect outages.any(outage => outage < 300ms) and outages.any(outage => outage > 1900ms)
+}
+
 test "a run ends even if nodes crash at every chance and come straight back" {
   given = plan.parse(winter)
   audit(given, run(given, Settings { crash: 100, downtime: 0s }))
@@ -72,7 +105,7 @@ test "a seed repeats its run, and another seed gives another" {
   expect run(given, settings).history != run(given, Settings { ..settings, seed: 2 }).history
 }
 
-test "every run settles and passes the audit" (
+test "every run settles, passes the audit and keeps to its timeline" (
   seed: Int,
   loss: network.Percent,
   repeat: network.Percent,
@@ -81,12 +114,17 @@ test "every run settles and passes the audit" (
   gap_ms: u16,
   crash: network.Percent,
   downtime_ms: u16,
+  storm_seconds: u8?,
   tries: Tries,
 ) {
   given = plan.parse(winter)
   faults = Faults { loss, repeat, late, delay: Duration.from_ms(delay_ms) }
   (gap, downtime) = (Duration.from_ms(gap_ms), Duration.from_ms(downtime_ms))
-  audit(given, run(given, Settings { seed, faults, crash, downtime, gap, tries }))
+  storm = Duration.from_seconds(storm_seconds else 60)
+  settings = Settings { seed, faults, crash, downtime, gap, storm, tries }
+  outcome = run(given, settings)
+  audit(given, outcome)
+  timeline.check(outcome, settings)
 }
 
 fn stormy(seed: Int) -> Settings {
@@ -138,7 +176,11 @@ fn has_request_after_cancel_and_crash(outcome: Run) -> Bool {
 test "the simulation reaches the hard cases" {
   given = plan.parse(winter)
   outcomes = List.filled_by(300, seed => run(given, stormy(seed)))
-  for outcome in outcomes { audit(given, outcome) }
+  for seed, outcome in outcomes {
+    audit(given, outcome)
+    timeline.check(outcome, stormy(seed))
+  }
+
   expect outcomes.any(has_request_after_cancel_and_crash)
 
   nodes: List<Node> = [:coordinator, :owner(:money), :owner(:materials), :owner(:installer)]
