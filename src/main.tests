@@ -62,6 +62,62 @@ test "each fault's option has its effect" with scenarios {
   })
 }
 
+// What `--messages` prints for the example, with no command line in between.
+fn story(settings: Settings) -> Text {
+  given = plan.parse(winter)
+  run = simulation.run(given, settings)
+  history.render(given, run, history.View { shows_messages: true })
+    + "\n"
+    + report.whole(given, run)
+}
+
+// No two values are alike, so that a swap would show.
+const every_option = "--seed 9 --loss 21 --repeat 32 --late 43 --delay 7s --crash 14 --downtime 3s "
+  + "--storm 11s --gap 2500ms --tries 2"
+
+test "every option reaches the simulation" with scenarios {
+  settings = Settings {
+    seed: 9,
+    faults: Faults { loss: 21, repeat: 32, late: 43, delay: 7s },
+    crash: 14,
+    downtime: 3s,
+    storm: 11s,
+    gap: 2500ms,
+    tries: 2,
+  }
+
+  with_tool(() => {
+    expect run_command("winter --messages {every_option}").stdout == story(settings)
+  })
+}
+
+test "--calm turns off every fault, and keeps the seed and the gap" with scenarios {
+  with_tool(() => {
+    expect run_command("winter --messages --calm {every_option}").stdout
+      == story(Settings { seed: 9, gap: 2500ms })
+  })
+}
+
+test "the options' defaults" with scenarios {
+  defaults = Settings {
+    seed: 1,
+    faults: Faults { loss: 10, repeat: 10, late: 10, delay: 15s },
+    crash: 4,
+    downtime: 4s,
+    storm: 1m,
+    gap: 1s,
+    tries: 4,
+  }
+
+  with_tool(() => {
+    expect run_command("winter --messages").stdout == story(defaults)
+
+    // This run outlasts the storm, and uses up its tries.
+    expect run_command("winter --messages --loss 100").stdout
+      == story(Settings { ..defaults, faults: Faults { ..defaults.faults, loss: 100 } })
+  })
+}
+
 test "the smallest and largest plans" with scenarios {
   with_tool(() => {
     expect run_command("empty").stdout
@@ -83,6 +139,13 @@ test "each exit code" with scenarios {
     expect run_command("winter --job Nowhere")
       == CommandResult { exit_code: 2, stderr: "retrofit: the plan has no job for Nowhere\n" }
     expect run_command("winter {each("--loss 101", "--tries 0", "--gap=-1s")}").exit_code == 2
+    for option in ["loss", "repeat", "late", "crash"] {
+      expect run_command("winter --{option} 101").exit_code == 2
+    }
+
+    for option in ["delay", "downtime", "storm"] {
+      expect run_command("winter --{option}=-1s").exit_code == 2
+    }
 
     process = start_command("winter")
     process.close_output()
