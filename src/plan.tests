@@ -25,6 +25,42 @@ test "a job's days include the first and the last, however the calendars are ord
   expect plan.needs[4].installer == :one_of(4, 4)
 }
 
+test "installers who are free on the same day stay in the order listed" {
+  plan = edited(`"Ana":`, `"Mia": ["2027-02-03"], "Zoe":`)
+  expect plan.appointments[1..4].map(each => "{each.installer} {each.date}")
+    == ["Mia 2027-02-03", "Zoe 2027-02-03", "Ben 2027-02-03"]
+}
+
+test "a job may take one day, cost nothing or need no materials" {
+  expect edited("2027-02-05", "2027-02-01").needs[0].installer == :one_of(0, 1)
+  expect edited("4200.00", "0").needs[0].money == :all_of(Map.of_pairs([(0, 0)]))
+  expect edited(`"cavity fill": 12`, "").needs[1].materials == :all_of(Map())
+}
+
+test "names are compared exactly" {
+  expect mistake("3 Birch Lane", each("7 dale view", "7 Dale View ")) == "accepted"
+  expect mistake(`"Ben"`, `"ana"`) == "accepted"
+  expect mistake(`"County":`, `"county":`) == "12 Alder Road: there's no budget named County"
+  expect mistake(`"loft roll": 14`, `"Loft roll": 14`)
+    == "12 Alder Road: the stock doesn't list Loft roll"
+}
+
+test "a blank or unprintable name is refused, whatever it names" {
+  // These are in JSON's escapes. U+200B has no width, and U+202E turns the line around.
+  name = each("", " ", `\u00a0`, `\u200b`, `a\tb`, `a\rb`, `\u001b[2J`, `a\u202eb`)
+  (before, named, after) = each(
+    (`"home": `, "3 Birch Lane", ""),
+    (`"budget": `, "County", ""),
+    ("", "County", ": 12000"),
+    ("", "loft roll", ": 40"),
+    ("", "loft roll", ": 14"),
+    ("", "Ben", ":"),
+  )
+
+  expect mistake("{before}\"{named}\"{after}", "{before}\"{name}\"{after}")
+    .ends_with("must be one line of text, and not blank")
+}
+
 test "each mistake is named" {
   expect mistake("3 Birch Lane", "7 Dale View") == "there are two jobs for 7 Dale View"
   expect mistake(`"County":`, `"City":`) == "12 Alder Road: there's no budget named County"
@@ -37,6 +73,7 @@ test "each mistake is named" {
   expect mistake("4200.00", "1e30") == "jobs[0].cost: is out of range"
   expect mistake(`"loft roll": 14`, `"loft roll": -14`)
     == "jobs[0].materials.loft roll: must be at least 0"
+  expect mistake(`"loft roll": 40`, `"loft roll": -40`) == "stock.loft roll: must be at least 0"
   expect mistake("2027-02-05", "2027-01-05") == "jobs[0]: `earliest` is after `latest`"
   expect mistake("Alder Road", `Alder\nRoad`)
     == "jobs[0].home: must be one line of text, and not blank"
