@@ -33,3 +33,4 @@
   that are already held up still arrive late.
 - A coordinator that restarts counts its tries from the start again.
 - The report counts a message as lost if the network dropped it, or it reached a node that was down.
+  A repeated message counts once, if either copy or both did.

@@ -1,7 +1,7 @@
 // The state of every job and supply at the end of a run. What a job holds is read from the records
 // of the nodes that hold it, and isn't taken on the coordinator's word.
 import unicode
-import ./cluster { Cluster }
+import ./cluster { Cluster, MessageId }
 import ./owner { Owner }
 import ./plan { Plan }
 import ./protocol { JobId, Step }
@@ -75,7 +75,7 @@ fn summary(run: Run) -> Text {
   phases = run.cluster.coordinator.phases
   booked = phases.count(phase => phase is :complete)
   sent = run.history.count(event => event.happening is :sent(_, _))
-  lost = run.history.count(event => event.happening is :sent(_, 0) | :missed(_))
+  lost = lost_messages(run).size
   repeated = run.history.count(event => event.happening is :sent(_, 2))
   crashes = run.history.count(event => event.happening is :crashed(_, _))
   end = run.history.last()?.time else 0s
@@ -83,4 +83,14 @@ fn summary(run: Run) -> Text {
     + "{(phases.size - booked).with_commas()} undone.\n"
     + "{sent.with_noun("message", "messages")} sent, {lost.with_commas()} lost, "
     + "{repeated.with_commas()} repeated. {crashes.with_noun("crash", "crashes")}.\n"
+}
+
+// A repeated message is still one message, even if both of its copies are missed.
+fn lost_messages(run: Run) -> Set<MessageId> {
+  var lost = Set<MessageId>()
+  for event in run.history {
+    if event.happening is :sent(id, 0) | :missed(id) { _ = lost.add(id) }
+  }
+
+  lost
 }
