@@ -47,6 +47,23 @@ spec fn covers(left: [Amount], need: Need) -> Bool {
   }
 }
 
+// Whether no free appointment was passed over for a later one.
+spec fn is_first_choice(bundle: Bundle, left: [Amount], need: Need) -> Bool {
+  :one_of(first, _) = need else return true
+  every item, _ in bundle {
+    every earlier in first..item { left.get(earlier) == 0 }
+  }
+}
+
+// Whether a refusal names something that the job needs more of, and says how much is left.
+spec fn explains(shortage: Shortage, left: [Amount], need: Need) -> Bool {
+  match shortage {
+    :too_little(item, amount) =>
+      left.get(item) == amount and need is :all_of(bundle) and amount < amount_in(bundle, item)
+    :none_free => need is :one_of(_, _)
+  }
+}
+
 pub fn Owner.new(supplied: [Amount]) -> Owner {
   claim result.disk.supplied == supplied and result.disk.records.is_empty()
 
@@ -62,13 +79,15 @@ pub fn Owner.handle(edit self, job: JobId, order: Order) -> Answer {
   // The answer tells the truth about what's saved.
   claim @record(job) is some(record) and result == answer_for(record)
 
-  // A job's first request gets exactly what it asks for if what's left covers it, and is refused if
-  // not.
+  // A job's first request gets exactly what it asks for if what's left covers it, and is refused
+  // with a true reason if not.
   claim if before is none and order is :reserve(need) {
     if covers(old @left, need) {
-      @record(job) is some(:holding(bundle)) and meets(bundle, need)
+      @record(job) is some(:holding(bundle))
+        and meets(bundle, need)
+        and is_first_choice(bundle, old @left, need)
     } else {
-      @record(job) is some(:refused(_))
+      @record(job) is some(:refused(shortage)) and explains(shortage, old @left, need)
     }
   }
 
@@ -111,6 +130,8 @@ fn reserve(edit left: List<Amount>, need: Need) -> Record {
 fn choose(left: [Amount], need: Need) -> Bundle fails Shortage {
   claim succeeds == covers(left, need)
   claim if succeeds { meets(result, need) and covers(left, :all_of(result)) }
+  claim if succeeds { is_first_choice(result, left, need) }
+  claim if fails Shortage(shortage) { explains(shortage, left, need) }
 
   match need {
     :all_of(bundle) => {
