@@ -2,7 +2,7 @@
 //
 // The network never holds a message, only its number. It may deliver any number at any time, as
 // often as it likes or never, so whatever holds for a Cluster holds on every network.
-import ./coordinator { Attempt, Coordinator, Phase, Timer, Tries }
+import ./coordinator { Attempt, Coordinator, Failure, Phase, Timer, Tries }
 import ./owner { Owner, Record }
 import ./protocol { Amount, ByStep, JobId, Message, Need, Step, meets }
 
@@ -28,6 +28,12 @@ pub type Cluster {
   claim every message in @messages {
     is_harmless(message, @coordinator, @owners.at(message.step).record(message.job))
   }
+  // A node that's blamed for refusing a job did refuse it.
+  claim every job, phase in @coordinator.phases {
+    if failure_of(phase) is some(Failure { step, cause: :refused }) {
+      @owners.at(step).record(job) is some(:refused(_))
+    }
+  }
   // No message, timeout or crash makes a node forget a cancellation, or take or release anything a
   // second time.
   claim every method {
@@ -47,6 +53,12 @@ pub type Cluster {
       @owners.at(step).disk.supplied == (old self).owners.at(step).disk.supplied
     }
   }
+  // So does the number of tries.
+  claim every method { @coordinator.max_tries == (old self).coordinator.max_tries }
+
+spec fn failure_of(phase: Phase) -> Failure? {
+  if phase is :undoing(_, failure) | :undone(failure) { failure } else { none }
+}
 
 // Once a record is written, its only change is from holding something to having released it.
 spec fn may_follow(before: Record?, after: Record?) -> Bool {
@@ -114,7 +126,8 @@ pub fn Cluster.new(
   needs: [ByStep<Need>],
   max_tries: Tries,
 ) -> Cluster {
-  claim identical(result.coordinator.needs, needs)
+  claim identical(result.coordinator.needs, needs) and result.coordinator.max_tries == max_tries
+  claim every phase in result.coordinator.phases { phase is :asking(:money) }
   claim every step: Step { result.owners.at(step).disk.supplied == supplies.at(step) }
 
   Cluster {
@@ -147,6 +160,25 @@ pub fn sender_of(message: Message) -> Node {
 
 // Has the input's recipient act on it.
 pub fn Cluster.react(edit self, input: Input) -> Reaction {
+  // Unless a node refused it, a job is only given up on when the timer of its last try runs out.
+  claim every job, phase in @coordinator.phases {
+    if failure_of(phase) is some(Failure { step, cause: :no_answer }) {
+      failure_of((old self).phase(job)) == failure_of(phase)
+        or input is :timer(timer)
+          and timer.job == job
+          and timer.phase == (old self).phase(job)
+          and timer.phase == :asking(step)
+          and timer.tries >= @coordinator.max_tries
+    }
+  }
+
+  // A cancellation that's delivered takes effect, however early it is. Since records last, the job
+  // then holds nothing there for good.
+  claim if input is :message(id)
+      and (old @messages)[id] is Message { job, step, body: :order(:cancel) } {
+    @record(job, step) is some(:canceled_early | :released(_) | :refused(_))
+  }
+
   match input {
     :message(id) => @deliver(id)
     :timer(timer) => @fire(timer)
@@ -195,6 +227,12 @@ fn Cluster.follow_up(edit self, job: JobId, before: Phase, attempt: Attempt?) ->
 
 // Restarts a node with only what it had saved, and returns the timers that it sets.
 pub fn Cluster.restart(edit self, node: Node) -> List<Timer> {
+  // A restart decides nothing.
+  claim @coordinator.phases == (old self).coordinator.phases
+  claim every step: Step {
+    identical(@owners.at(step).disk, (old self).owners.at(step).disk)
+  }
+
   :owner(step) = node else return @coordinator.resume()
   @owners.at(step).reboot()
   []

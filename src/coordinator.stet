@@ -33,7 +33,7 @@ pub type Tries = Int where it >= 1
 pub type Coordinator {
   pub readonly needs: List<ByStep<Need>>,
   pub readonly phases: List<Phase>,
-  max_tries: Tries,
+  pub readonly max_tries: Tries,
 }
   claim @phases.size == @needs.size
 
