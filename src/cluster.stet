@@ -2,7 +2,7 @@
 //
 // The network never holds a message, only its number. It may deliver any number at any time, as
 // often as it likes or never, so whatever holds for a Cluster holds on every network.
-import ./coordinator { Attempt, Coordinator, Failure, Phase, Timer, Tries }
+import ./coordinator { Attempt, Coordinator, Failure, Phase, Timer, Tries, moves_left }
 import ./owner { Owner, Record }
 import ./protocol { Amount, ByStep, JobId, Message, Need, Step, meets }
 
@@ -45,6 +45,13 @@ pub type Cluster {
   claim every method {
     every job, phase in (old self).coordinator.phases {
       if phase.is_finished() { @coordinator.phases.get(job) == phase }
+    }
+  }
+  // A job never goes back, so nothing that happens between its moves can keep it from finishing.
+  claim every method {
+    every job, phase in (old self).coordinator.phases {
+      @coordinator.phases.get(job) is some(now)
+        and (now == phase or moves_left(now) < moves_left(phase))
     }
   }
   // The supplies and the jobs stay as they were given.
@@ -121,6 +128,45 @@ pub proof fn all_or_nothing(cluster: Cluster, job: JobId) {
   }
 }
 
+// No job can be stuck. Whatever has happened to it, if its timer runs out and the order and the
+// answer both get through, it moves on. Only the prover calls this.
+pub fn exchange_moves_job_on(take cluster: Cluster, timer: Timer) -> ProofOnly<Bool> {
+  require cluster.coordinator.phases.get(timer.job) == timer.phase, not timer.phase.is_finished()
+
+  claim result
+
+  order = cluster.react(:timer(timer)).sent else return proof_only(false)
+  spec waiting = cluster.phase(timer.job)
+  prove moves_left(waiting) <= moves_left(timer.phase)
+  prove is_order_for(cluster.messages[order], timer.job, waiting)
+
+  answer = cluster.react(:message(order)).sent else return proof_only(false)
+  prove cluster.phase(timer.job) == waiting
+  prove is_answer_for(cluster.messages[answer], timer.job, waiting)
+
+  _ = cluster.react(:message(answer))
+  prove moves_left(cluster.phase(timer.job)) < moves_left(waiting)
+  proof_only(moves_left(cluster.phase(timer.job)) < moves_left(timer.phase))
+}
+
+// Whether this is the order that a job in `phase` has to send.
+spec fn is_order_for(message: Message, job: JobId, phase: Phase) -> Bool {
+  message.job == job and match (phase, message.body) {
+    (:asking(step), :order(:reserve(_))) | (:undoing(step, _), :order(:cancel)) =>
+      message.step == step
+    else => false
+  }
+}
+
+// Whether this is an answer that a job in `phase` is waiting for.
+spec fn is_answer_for(message: Message, job: JobId, phase: Phase) -> Bool {
+  message.job == job and match (phase, message.body) {
+    (:asking(step), :answer(:granted | :refused)) => message.step == step
+    (:undoing(step, _), :answer(:canceled | :refused)) => message.step == step
+    else => false
+  }
+}
+
 pub fn Cluster.new(
   supplies: ByStep<List<Amount>>,
   needs: [ByStep<Need>],
@@ -177,6 +223,15 @@ pub fn Cluster.react(edit self, input: Input) -> Reaction {
   claim if input is :message(id)
       and (old @messages)[id] is Message { job, step, body: :order(:cancel) } {
     @record(job, step) is some(:canceled_early | :released(_) | :refused(_))
+  }
+
+  // An unfinished job asks for a new timer whenever it moves on or its timer runs out.
+  claim every job, phase in @coordinator.phases {
+    if not phase.is_finished()
+        and (phase != (old self).phase(job)
+          or input is :timer(timer) and timer.job == job and timer.phase == phase) {
+      result.timer is some(next) and next.job == job and next.phase == phase
+    }
   }
 
   match input {

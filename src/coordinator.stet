@@ -8,7 +8,21 @@ pub data Failure { step: Step, cause: Cause }
 // A job never returns to a phase that it has left.
 pub type Phase = asking(Step) | complete | undoing(Step, Failure) | undone(Failure)
 
-pub fn Phase.is_finished(self) -> Bool { self is :complete | :undone(_) }
+pub fn Phase.is_finished(self) -> Bool {
+  claim result == (moves_left(self) == 0)
+
+  self is :complete | :undone(_)
+}
+
+// The most times that a job's phase can still change: through three requests, and then back through
+// three cancellations.
+pub spec fn moves_left(phase: Phase) -> Int {
+  match phase {
+    :asking(step) => 6 - Int(step)
+    :undoing(step, _) => 1 + Int(step)
+    :complete | :undone(_) => 0
+  }
+}
 
 // A reminder to send an order again, which has been sent `tries` times. Timers are only in memory.
 pub data Timer { job: JobId, phase: Phase, tries: Size }
@@ -47,6 +61,11 @@ pub fn Coordinator.new(needs: [ByStep<Need>], max_tries: Tries) -> Coordinator {
 
 // The timers to set when the coordinator starts, or restarts after a crash.
 pub fn Coordinator.resume(self) -> List<Timer> {
+  // No unfinished job is forgotten, and each has all of its tries again.
+  claim every job, phase in @phases {
+    phase.is_finished() or result.has(Timer { job, phase, tries: 0 })
+  }
+
   var timers = List<Timer>()
   for job, phase in @phases {
     if not phase.is_finished() { timers.push(Timer { job, phase, tries: 0 }) }
