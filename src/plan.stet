@@ -45,6 +45,13 @@ pub data Plan {
 pub data Mistake { message: Text }
 
 pub fn parse(source: [u8]) -> Plan fails Mistake {
+  // Each day of each installer is supplied just once, so it can't be booked twice.
+  claim if succeeds {
+    has_no_repeats(result.appointments)
+      and result.supplies.installer.size == result.appointments.size
+      and every amount in result.supplies.installer { amount == 1 }
+  }
+
   file = json.decode_strict<PlanFile>(source) catch e {
     fail Mistake { message: if e.path == "" { "{e.reason}" } else { "{e.path}: {e.reason}" } }
   }
@@ -75,21 +82,75 @@ pub fn parse(source: [u8]) -> Plan fails Mistake {
   }
 }
 
+spec fn has_no_repeats(appointments: [Appointment]) -> Bool {
+  every later in 0..appointments.size {
+    every earlier in 0..later { appointments[earlier] != appointments[later] }
+  }
+}
+
+spec fn is_by_date(appointments: [Appointment]) -> Bool {
+  every later in 0..appointments.size {
+    every earlier in 0..later { appointments[earlier].date <= appointments[later].date }
+  }
+}
+
+spec fn is_listed(appointment: Appointment, calendars: Map<Name, List<time.Date>>) -> Bool {
+  calendars.get(appointment.installer) is some(dates) and dates.has(appointment.date)
+}
+
 // Sorts them by date, so that the days that suit a job are one range of Items.
 fn list_appointments(calendars: Map<Name, List<time.Date>>) -> List<Appointment> {
-  var appointments = List<Appointment>()
-  for installer, dates in calendars {
-    var seen = Set<time.Date>()
-    for date in dates {
-      if not seen.add(date) {
-        fail Mistake { message: "{installer}'s calendar has {date} twice" }
-      }
+  claim if succeeds { is_by_date(result) and has_no_repeats(result) }
 
-      appointments.push(Appointment { date, installer })
+  // They're all the days in the calendars, and no others.
+  claim if succeeds {
+    every each in result { is_listed(each, calendars) }
+  }
+
+  claim if succeeds {
+    every installer, dates in calendars {
+      every date in dates { result.has(Appointment { date, installer }) }
     }
   }
 
+  var appointments = List<Appointment>()
+  for installer, dates in calendars {
+    invariant has_no_repeats(appointments)
+    invariant every each in appointments {
+      is_listed(each, calendars) and not _rest.has(each.installer)
+    }
+
+    invariant every name, days in calendars {
+      _rest.has(name)
+        or every date in days { appointments.has(Appointment { date, installer: name }) }
+    }
+
+    appointments.append(one_calendar(installer, dates))
+  }
+
   appointments.sorted_by(appointment => appointment.date)
+}
+
+fn one_calendar(installer: Name, dates: [time.Date]) -> List<Appointment> {
+  claim if succeeds { has_no_repeats(result) }
+  claim if succeeds {
+    result.size == dates.size
+      and every at, date in dates { result[at] == Appointment { date, installer } }
+  }
+
+  var seen = Set<time.Date>()
+  for at, date in dates {
+    invariant every earlier in 0..at { seen.has(dates[earlier]) }
+    invariant every later in 0..at {
+      every earlier in 0..later { dates[earlier] != dates[later] }
+    }
+
+    if not seen.add(date) {
+      fail Mistake { message: "{installer}'s calendar has {date} twice" }
+    }
+  }
+
+  dates.map(date => Appointment { date, installer })
 }
 
 fn numbered(names: [Name]) -> Map<Text, Item> {
@@ -101,6 +162,17 @@ fn numbered(names: [Name]) -> Map<Text, Item> {
 type Catalog { budgets: Map<Text, Item>, materials: Map<Text, Item>, appointments: [Appointment] }
 
 fn Catalog.needs_of(self, job: Job) -> ByStep<Need> {
+  proved require is_by_date(@appointments)
+
+  // The appointments that a job may take are exactly those on its days.
+  claim if succeeds {
+    result.installer is :one_of(first, end)
+      and end <= @appointments.size
+      and every item, each in @appointments {
+        (first <= item < end) == (job.earliest <= each.date <= job.latest)
+      }
+  }
+
   budget = @budgets.get(job.budget)
     else fail Mistake { message: "{job.home}: there's no budget named {job.budget}" }
 
