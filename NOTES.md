@@ -21,7 +21,8 @@
 
 ## Other rules
 - Jobs start in the plan's order, `--gap` apart, and overlap. Scarce supplies go to whichever
-  request arrives first.
+  request arrives first. A job that's due while the coordinator is down starts when it's back.
+- A `--gap` is refused if the last job would start after 30,000 years, near the end of the clock.
 - Each job draws on one budget. Its materials are granted together or not at all.
 - A job may cost nothing or need no materials. It still takes all three steps.
 - If several installers are free on the earliest day, the one listed first gets the job.
@@ -29,8 +30,8 @@
 - A plan is refused if it has an unknown field, a negative amount, a blank or unprintable name, two
   jobs for one home, a date twice in one calendar, a job whose `earliest` is after its `latest`, or
   a job that names a budget or material that isn't listed.
-- Faults stop `--storm` after the last job starts, and any node that's down restarts then. Messages
-  that are already held up still arrive late.
+- Faults stop `--storm` after the last job is due to start, and any node that's down restarts then.
+  Messages that are already held up still arrive late.
 - A coordinator that restarts counts its tries from the start again.
 - The report counts a message as lost if the network dropped it, or it reached a node that was down.
   A repeated message counts once, if either copy or both did.

@@ -72,7 +72,13 @@ fn main() -> u8 {
     job = given.homes.find(home) else return report_error(2, "the plan has no job for {home}")
   }
 
-  run = simulation.run(given, options.settings())
+  settings = options.settings()
+  if settings.last_start(given) > simulation.latest_start {
+    years = simulation.latest_start_years.with_commas()
+    return report_error(2, "--gap is too long: the last job has to start within {years} years")
+  }
+
+  run = simulation.run(given, settings)
   io.with_stdout(print => print(output(options, given, run, job))) catch e {
     return report_error(3, "the output is incomplete: {e}")
   }

@@ -127,6 +127,18 @@ test "the smallest and largest plans" with scenarios {
   })
 }
 
+test "a gap that would run the clock out is refused" with scenarios {
+  with_tool(() => {
+    expect run_command("winter --calm --tries 1 --gap 52560000h").stdout
+      .contains("3 jobs booked and 3 undone.\n36 messages sent")
+    expect run_command("winter --calm --tries 1 --gap {each("52560001h", "200000000h")}")
+      == CommandResult {
+        exit_code: 2,
+        stderr: "retrofit: --gap is too long: the last job has to start within 30,000 years\n",
+      }
+  })
+}
+
 test "each exit code" with scenarios {
   with_tool(() => {
     expect run_command("bad") == CommandResult {

@@ -15,6 +15,14 @@ pub data Settings {
   tries: Tries = 3,
 }
 
+// When the plan's last job is due to start.
+pub fn Settings.last_start(self, plan: Plan) -> Duration { @gap * max(plan.needs.size - 1, 0) }
+
+// The clock stops at about 36,000 years. From then on timers would run out at once, and undo jobs
+// for no reason, so every job has to start well before.
+pub const latest_start_years = 30_000
+pub const latest_start = 24h * 365 * latest_start_years
+
 // `time` counts from the start of the run.
 pub data Event { time: Duration, happening: Happening }
 
@@ -55,12 +63,11 @@ type Simulation {
 
 // Runs until every node is up, no message is on its way and no timer is set.
 pub fn run(plan: Plan, settings: Settings) -> Run {
-  last_start = settings.gap * max(plan.needs.size - 1, 0)
   var simulation = Simulation {
     settings,
     cluster: Cluster.new(plan.supplies, plan.needs, settings.tries),
     rng: random.new(settings.seed),
-    calm_from: last_start + settings.storm,
+    calm_from: settings.last_start(plan) + settings.storm,
   }
 
   simulation.start(:coordinator)
