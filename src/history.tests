@@ -83,3 +83,16 @@ test "without the messages, the history keeps decisions, crashes and late reques
 
     """
 }
+
+test "a job's history has only the crashes between its first event and its last" {
+  crash: Happening = :crashed(:coordinator, :after_sending)
+  booked: Happening = :saved(:phase(0, :complete))
+  expect told([(1s, crash), (2s, :sent(0, 1)), (3s, crash), (4s, booked), (5s, crash)], View {
+    job: 0,
+  }) == """
+    Seconds  Node         Home           Event
+      3.000  coordinator                 CRASHES
+      4.000  coordinator  12 Alder Road  marks the job BOOKED
+
+    """
+}

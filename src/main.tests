@@ -35,6 +35,17 @@ test "one job's history, where a cancellation overtakes its request" with scenar
   })
 }
 
+test "one job's history has its messages if they're asked for" with scenarios {
+  with_tool(() => {
+    output = run_command(`winter --calm --messages --job "7 Dale View"`).stdout
+    expect output.count(" sends #") == 6 and output.count(" gets #") == 6
+    expect output.contains(" to the grant office: cancel\n")
+    for answer in ["granted", "refused", "canceled"] {
+      expect output.count(" to the coordinator: {answer}\n") == 1
+    }
+  })
+}
+
 test "the history comes before the report, and has the messages only if they're asked for"
     with scenarios {
   with_tool(() => {

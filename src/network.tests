@@ -14,3 +14,8 @@ test "each fault happens about as often as it's asked to" {
   expect send_many(Faults { loss: 100 }).all(copies => copies.is_empty())
   expect send_many(Faults { late: 100, delay: 1s }).all(copies => copies[0] <= 1080ms)
 }
+
+test "a repeat makes its own trip, and a late message can take the whole delay" {
+  sent = send_many(Faults { repeat: 100, late: 50, delay: 1s })
+  expect sent.any(copies => copies[0] <= 80ms and copies[1] > 1s)
+}

@@ -20,6 +20,23 @@ test "a message is lost if it's dropped, or reaches a node that's down" {
     == "3 messages sent, 3 lost, 1 repeated. 1 crash."
 }
 
+test "every crash is counted" {
+  crashes = simulation.CrashPoint.all.map(point => Happening.crashed(:coordinator, point))
+  expect traffic(crashes + [:restarted(:coordinator)]).ends_with(" 3 crashes.")
+}
+
+test "a job that got no answer names the node that was silent" {
+  given = plan.parse(winter)
+  outcome = simulation.run(given, Settings { faults: Faults { loss: 100 } })
+  expect one_job(given, outcome.cluster, 0) == """
+    12 Alder Road: undone, because no answer came from the grant office in time
+      money      canceled before any request arrived
+      materials  not asked for
+      installer  not asked for
+
+    """
+}
+
 test "a repeated message that's missed twice is one lost message" {
   expect traffic([:sent(0, 2), :missed(0), :missed(0)])
     == "1 message sent, 1 lost, 1 repeated. 0 crashes."

@@ -32,6 +32,17 @@ fn audit(given: Plan, outcome: Run) {
     }
   }
 
+  // A message is news exactly when its recipient saves something because of it. Only a coordinator
+  // that gives up on a request saves with no message.
+  for at, event in outcome.history {
+    :received(_, is_news) = event.happening else continue
+    match outcome.history.get(at + 1)?.happening {
+      some(:saved(:phase(_, :undoing(step, failure))))
+        if failure == Failure { step, cause: :no_answer } => expect not is_news
+      next => expect is_news == (next is some(:saved(_)))
+    }
+  }
+
   for job, phase in outcome.cluster.coordinator.phases {
     expect Step.all.count(step => holders.has((job, step)))
       == if phase is :complete { 3 } else { 0 }
