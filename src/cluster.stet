@@ -282,6 +282,9 @@ fn Cluster.follow_up(edit self, job: JobId, before: Phase, attempt: Attempt?) ->
 
 // Restarts a node with only what it had saved, and returns the timers that it sets.
 pub fn Cluster.restart(edit self, node: Node) -> List<Timer> {
+  // An owner really is rebuilt from its disk. No test could tell, since a good reboot is invisible.
+  claim if node is :owner(_) { Owner.reboot called }
+
   // A restart decides nothing.
   claim @coordinator.phases == (old self).coordinator.phases
   claim every step: Step {

@@ -130,6 +130,9 @@ fn Simulation.crash(edit self, node: Node, point: CrashPoint) {
 }
 
 fn Simulation.restart(edit self, node: Node) {
+  // No node comes back with its memory intact.
+  claim Cluster.restart(node: node) called
+
   @log(:restarted(node))
   _ = @down.swap_remove(node)
   @start(node)
