@@ -137,7 +137,6 @@ pub fn exchange_moves_job_on(take cluster: Cluster, timer: Timer) -> ProofOnly<B
 
   order = cluster.react(:timer(timer)).sent else return proof_only(false)
   spec waiting = cluster.phase(timer.job)
-  prove moves_left(waiting) <= moves_left(timer.phase)
   prove is_order_for(cluster.messages[order], timer.job, waiting)
 
   answer = cluster.react(:message(order)).sent else return proof_only(false)

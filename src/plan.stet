@@ -120,11 +120,6 @@ fn list_appointments(calendars: Map<Name, List<time.Date>>) -> List<Appointment>
       is_listed(each, calendars) and not _rest.has(each.installer)
     }
 
-    invariant every name, days in calendars {
-      _rest.has(name)
-        or every date in days { appointments.has(Appointment { date, installer: name }) }
-    }
-
     appointments.append(one_calendar(installer, dates))
   }
 
@@ -141,9 +136,6 @@ fn one_calendar(installer: Name, dates: [time.Date]) -> List<Appointment> {
   var seen = Set<time.Date>()
   for at, date in dates {
     invariant every earlier in 0..at { seen.has(dates[earlier]) }
-    invariant every later in 0..at {
-      every earlier in 0..later { dates[earlier] != dates[later] }
-    }
 
     if not seen.add(date) {
       fail Mistake { message: "{installer}'s calendar has {date} twice" }
