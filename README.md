@@ -45,6 +45,10 @@ option or a file that can't be read, and 3 if output was lost.
 10,000 jobs take under a second, and 50,000 about ten seconds, since each restart reads all that its
 node saved. Every retry is simulated and kept, so an outage of simulated years won't fit in memory.
 
+`--crash` is a chance for each action, and a coordinator that restarts sends every open order again.
+So once it has a large backlog, it keeps crashing before the answers come, and few jobs finish until
+the storm ends. To see a large plan finish among the faults, try `--gap 2s --crash 1 --downtime 1s`.
+
 ## The plan
 
     {
@@ -77,23 +81,45 @@ free from `earliest` to `latest`.
 ## What's proved
 
 These hold for any supplies and jobs, and for any order of deliveries, repeats, losses, timeouts and
-restarts. They're proved of the nodes that the program runs (src/cluster.stet and src/owner.stet).
+restarts. They're proved of the nodes that the program runs (src/cluster.stet, src/coordinator.stet
+and src/owner.stet).
 
 - Once every job has finished, each one holds exactly what it asked for from all three nodes, or
   holds nothing. No later message changes that.
 - What's left and what jobs hold always add up to what was supplied, and nothing is overspent.
 - A job takes from a node at most once, and what it took is released at most once.
 - A cancellation that comes first is remembered through restarts, and the late request takes
-  nothing.
+  nothing. A restarted owner is rebuilt from what it saved.
 - Unless it was canceled first, a job's first request to a node is granted if what's left covers it,
-  and refused if not.
+  and refused if not. A refusal of money or materials names something that's really short, and how
+  much is left. An appointment is the first free one of those that the job may take.
+- A job is only undone if the node that's blamed did refuse it, or a timer ran out whose count had
+  reached `--tries`. That the count is the number of requests sent is only tested.
+- No job can be stuck. Each time that its timer runs out and the order and its answer both get
+  through, it moves on. It never goes back, and finishes within six moves. The coordinator asks for
+  a timer for every unfinished job, including after a restart.
+
+These are proved of the calendars, once the JSON has been read (src/plan.stet).
+
+- The scheduler is supplied with each listed day of each installer exactly once, and with no others.
+  So nobody is booked twice for one day.
+- The appointments are in order of date, and a job may take exactly those from its `earliest` to its
+  `latest`.
+
+The proofs are about calls that return, so they don't rule out a panic. They take a save to be all
+or nothing, and treat the coordinator's phases as saved as soon as they change.
 
 ## What's only tested or checked
 
-- That every job finishes once the faults stop. It's tested on generated runs, and checked at the
-  end of each run.
-- Reading the plan, which includes turning a job's dates into appointments and supplying each
-  installer's day only once.
-- That the earliest free day is the one chosen, the timing of retries, and the simulated faults.
-- The history and the report. Tests audit the history against books of their own, and add up the
-  report for 10,000 jobs.
+- **That a run ends with every job finished.** That also needs the simulation to keep the timers and
+  stop the faults. It's tested on generated runs, and checked at the end of each run.
+- **The simulated faults.** Tests look at what's saved and sent at each point where a node can
+  crash. src/timeline.tests checks generated runs for when the storm ends, when nodes come back,
+  when jobs start, when orders are sent again, and that just the messages that were sent arrive.
+- **The rest of reading the plan:** its names, costs and materials, which plans are refused, and
+  that installers who are free on the same day stay in the order listed.
+- **The options, the history and the report.** src/model.tests takes generated plans from JSON to
+  report, and compares that with books of its own. Other tests audit the history.
+- **10,000 jobs.** test/large.sh audits the history and the report of four runs. In two of them, the
+  jobs have to finish during the storm, with thousands undone and hundreds of cancellations ahead of
+  their requests. One of those two has crashes. In the other two runs, a backlog clears afterward.
