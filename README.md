@@ -116,8 +116,9 @@ or nothing, and treat the coordinator's phases as saved as soon as they change.
 - **The simulated faults.** Tests look at what's saved and sent at each point where a node can
   crash. src/timeline.tests checks generated runs for when the storm ends, when nodes come back,
   when jobs start, when orders are sent again, and that just the messages that were sent arrive.
-- **The rest of reading the plan:** its names, costs and materials, which plans are refused, and
-  that installers who are free on the same day stay in the order listed.
+- **The rest of reading the plan:** its names, costs and materials, which plans are refused, that
+  installers who are free on the same day stay in the order listed, and that the appointments and
+  each job's days are handed to the nodes unchanged.
 - **The options, the history and the report.** src/model.tests takes generated plans from JSON to
   report, and compares that with books of its own. Other tests audit the history.
 - **10,000 jobs.** test/large.sh audits the history and the report of four runs. In two of them, the
