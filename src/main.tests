@@ -150,6 +150,21 @@ test "a gap that would run the clock out is refused" with scenarios {
   })
 }
 
+test "an outage or a delay that would run the clock out is refused" with scenarios {
+  options = each(
+    "--gap 52560000h --crash 100 --late 0 --downtime 300000000h --storm 300000000h",
+    "--gap 52560000h --crash 0 --late 10 --delay 300000000h --storm 1ms --seed 1",
+  )
+
+  with_tool(() => {
+    expect run_command("winter --loss 0 --repeat 0 --tries 1 {options}") == CommandResult {
+      exit_code: 2,
+      stderr: "retrofit: the run would last over 36,000 years: "
+        + "shorten --gap, --delay, --downtime or --storm\n",
+    }
+  })
+}
+
 test "each exit code" with scenarios {
   with_tool(() => {
     expect run_command("bad") == CommandResult {
