@@ -18,8 +18,13 @@ pub data Settings {
 // When the plan's last job is due to start.
 pub fn Settings.last_start(self, plan: Plan) -> Duration { @gap * max(plan.needs.size - 1, 0) }
 
-// The clock stops at about 36,000 years. From then on timers would run out at once, and undo jobs
-// for no reason, so every job has to start well before.
+// A Duration stops growing at about 36,500 years. From then on timers would run out at once, and
+// undo jobs for no reason. A sum that was cut short there is never a Time.
+pub const longest_run_years = 36_000
+const longest_run = 24h * 365 * longest_run_years
+type Time = Duration where it <= longest_run
+
+// Every job has to start well before that.
 pub const latest_start_years = 30_000
 pub const latest_start = 24h * 365 * latest_start_years
 
@@ -45,7 +50,7 @@ const boot_time = 100ms
 type Task = input(Input) | restart(Node)
 
 // `order` breaks ties, first come first served.
-type Scheduled { time: Duration, order: Size, task: Task }
+type Scheduled { time: Time, order: Size, task: Task }
 
 fn is_sooner(a: Scheduled, b: Scheduled) -> Bool { (a.time, a.order) < (b.time, b.order) }
 
@@ -55,7 +60,7 @@ type Simulation {
   rng: random.Rng,
   calm_from: Duration,
   down: Set<Node> = Set(),
-  now: Duration = 0s,
+  now: Time = 0s,
   agenda: Heap<Scheduled> = Heap(),
   scheduled: Size = 0,
   history: List<Event> = [],
