@@ -23,6 +23,7 @@
 - Jobs start in the plan's order, `--gap` apart, and overlap. Scarce supplies go to whichever
   request arrives first. A job that's due while the coordinator is down starts when it's back.
 - A `--gap` is refused if the last job would start after 30,000 years, near the end of the clock.
+  Any run is refused, with exit code 2, if a message, timer or restart falls due after 36,000 years.
 - Each job draws on one budget. Its materials are granted together or not at all.
 - A job may cost nothing or need no materials. It still takes all three steps.
 - If several installers are free on the earliest day, the one listed first gets the job.

@@ -78,7 +78,12 @@ fn main() -> u8 {
     return report_error(2, "--gap is too long: the last job has to start within {years} years")
   }
 
-  run = simulation.run(given, settings)
+  run = simulation.run(given, settings) catch simulation.OutOfTime(_) {
+    years = simulation.longest_run_years.with_commas()
+    advice = "shorten --gap, --delay, --downtime or --storm"
+    return report_error(2, "the run would last over {years} years: {advice}")
+  }
+
   io.with_stdout(print => print(output(options, given, run, job))) catch e {
     return report_error(3, "the output is incomplete: {e}")
   }

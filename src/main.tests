@@ -165,6 +165,12 @@ test "an outage or a delay that would run the clock out is refused" with scenari
   })
 }
 
+test "a storm that's longer than the clock is fine, if the run ends first" with scenarios {
+  with_tool(() => {
+    expect run_command("winter --storm 320000000h") == run_command("winter --storm 1h")
+  })
+}
+
 test "each exit code" with scenarios {
   with_tool(() => {
     expect run_command("bad") == CommandResult {

@@ -24,6 +24,9 @@ pub const longest_run_years = 36_000
 const longest_run = 24h * 365 * longest_run_years
 type Time = Duration where it <= longest_run
 
+// Something in the run was due after `longest_run`.
+pub data OutOfTime {}
+
 // Every job has to start well before that.
 pub const latest_start_years = 30_000
 pub const latest_start = 24h * 365 * latest_start_years
@@ -152,7 +155,8 @@ fn Simulation.send(edit self, id: MessageId) {
 
 fn Simulation.is_calm(self) -> Bool { @now >= @calm_from }
 
-fn Simulation.schedule(edit self, time: Duration, task: Task) {
+fn Simulation.schedule(edit self, due: Duration, task: Task) {
+  time = Time.of(due) else fail OutOfTime {}
   @agenda.push(Scheduled { time, order: @scheduled, task }, is_sooner)
   @scheduled += 1
 }
