@@ -3,7 +3,7 @@
 // The network never holds a message, only its number. It may deliver any number at any time, as
 // often as it likes or never, so whatever holds for a Cluster holds on every network.
 import ./coordinator { Attempt, Coordinator, Failure, Phase, Timer, Tries, moves_left }
-import ./owner { Owner, Record }
+import ./owner { Owner, Record, is_right_decision }
 import ./protocol { Amount, ByStep, JobId, Message, Need, Step, meets }
 
 pub type Node = coordinator | owner(Step)
@@ -215,6 +215,18 @@ pub fn Cluster.react(edit self, input: Input) -> Reaction {
           and timer.phase == :asking(step)
           and timer.tries >= @coordinator.max_tries
     }
+  }
+
+  // The first request that reaches a node is decided by what the plan says that the job needs, and
+  // by what that node has left.
+  claim if input is :message(id)
+      and (old @messages)[id] is Message { job, step, body: :order(:reserve(_)) }
+      and (old self).record(job, step) is none {
+    is_right_decision(
+      @record(job, step),
+      (old self).owners.at(step).left,
+      @coordinator.needs[job].at(step),
+    )
   }
 
   // A cancellation that's delivered takes effect, however early it is. Since records last, the job

@@ -64,6 +64,16 @@ spec fn explains(shortage: Shortage, left: [Amount], need: Need) -> Bool {
   }
 }
 
+// Whether a request got exactly what it asked for if `left` covered it, and was refused with a true
+// reason if not.
+pub spec fn is_right_decision(record: Record?, left: [Amount], need: Need) -> Bool {
+  if covers(left, need) {
+    record is some(:holding(bundle)) and meets(bundle, need) and is_first_choice(bundle, left, need)
+  } else {
+    record is some(:refused(shortage)) and explains(shortage, left, need)
+  }
+}
+
 pub fn Owner.new(supplied: [Amount]) -> Owner {
   claim result.disk.supplied == supplied and result.disk.records.is_empty()
 
@@ -79,16 +89,9 @@ pub fn Owner.handle(edit self, job: JobId, order: Order) -> Answer {
   // The answer tells the truth about what's saved.
   claim @record(job) is some(record) and result == answer_for(record)
 
-  // A job's first request gets exactly what it asks for if what's left covers it, and is refused
-  // with a true reason if not.
+  // A job's first request is decided by what's left.
   claim if before is none and order is :reserve(need) {
-    if covers(old @left, need) {
-      @record(job) is some(:holding(bundle))
-        and meets(bundle, need)
-        and is_first_choice(bundle, old @left, need)
-    } else {
-      @record(job) is some(:refused(shortage)) and explains(shortage, old @left, need)
-    }
+    is_right_decision(@record(job), old @left, need)
   }
 
   // A request that's repeated, or that comes after its cancellation, takes no effect.
