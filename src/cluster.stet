@@ -294,7 +294,16 @@ fn Cluster.follow_up(edit self, job: JobId, before: Phase, attempt: Attempt?) ->
 // Restarts a node with only what it had saved, and returns the timers that it sets.
 pub fn Cluster.restart(edit self, node: Node) -> List<Timer> {
   // An owner really is rebuilt from its disk. No test could tell, since a good reboot is invisible.
-  claim if node is :owner(_) { Owner.reboot called }
+  claim if node is :owner(step) {
+    Owner.reboot called and owner.recount(disk: (old self).owners.at(step).disk) called
+  }
+
+  // A restarted coordinator forgets no unfinished job.
+  claim if node is :coordinator {
+    every job, phase in @coordinator.phases {
+      phase.is_finished() or result.has(Timer { job, phase, tries: 0 })
+    }
+  }
 
   // A restart decides nothing.
   claim @coordinator.phases == (old self).coordinator.phases
