@@ -42,12 +42,17 @@ Here a cancellation overtakes its request, and the depot crashes between the two
 It exits with 0 after a run, even if jobs were undone, 1 for a mistake in the plan, 2 for a wrong
 option or a file that can't be read, and 3 if output was lost.
 
-10,000 jobs take under a second, and 50,000 about ten seconds, since each restart reads all that its
-node saved. Every retry is simulated and kept, so an outage of simulated years won't fit in memory.
+With the default options, 10,000 jobs take under a second, and 50,000 about ten seconds, since each
+restart reads all that its node saved.
+
+Every retry is simulated and kept, which takes about 80 KB for each hour that a job waits. So a long
+outage can use up the memory: 1,000 jobs with `--loss 100 --crash 0 --storm 24h` take 2 GB, and
+10,000 would take about 20 GB.
 
 `--crash` is a chance for each action, and a coordinator that restarts sends every open order again.
 So once it has a large backlog, it keeps crashing before the answers come, and few jobs finish until
-the storm ends. To see a large plan finish among the faults, try `--gap 2s --crash 1 --downtime 1s`.
+the storm ends. With the default options, a few hundred jobs are enough for that. To see a large
+plan finish among the faults, try `--gap 2s --crash 1 --downtime 1s`.
 
 ## The plan
 
@@ -102,7 +107,7 @@ and src/owner.stet).
 These are proved of the calendars, once the JSON has been read (src/plan.stet).
 
 - The scheduler is supplied with each listed day of each installer exactly once, and with no others.
-  So nobody is booked twice for one day.
+  So nobody is booked twice for one day, unless the plan lists them under two spellings.
 - The appointments are in order of date, and a job may take exactly those from its `earliest` to its
   `latest`.
 
