@@ -1,18 +1,9 @@
 # Notes
 
 ## Open questions about the spec
-- **Should a refused job be tried again when another job gives its money back?** Here it isn't. A
-  refusal is final for the run, even if what the job lacked was held by a job that was later undone.
-  So even with `--calm`, a home can be refused by a budget that ends the run untouched.
-- **Does a step fail if its node never answers?** Here it does, after a few tries, and that step is
-  canceled along with the earlier ones, since its request may still arrive. So a bad network can
-  undo a job that there was money for.
 - **Should names that differ only in case or spaces be refused?** Here they're different names. So
   "Ben" and "Ben " can both be booked for one day, and a home that's listed both ways is paid for
   twice. Refusing them would catch such slips, but also names that really are so alike.
-- **Do long outages with large plans matter?** Here a waiting job sends its order every 8 seconds,
-  and each is kept, so 10,000 jobs and a day's outage need about 20 GB. Waits that went on doubling
-  would save most of that, but money would stay tied up for longer after an outage.
 - **Should a restarted coordinator send its open orders a few at a time?** Here it sends them all at
   once, and may crash on each. With the default options, only some 25 to 115 jobs finish during the
   storm, however large the plan. Pacing the orders might help, but would change most seeds' runs.
@@ -32,6 +23,11 @@
 ## Other rules
 - Jobs start in the plan's order, `--gap` apart, and overlap. Scarce supplies go to whichever
   request arrives first. A job that's due while the coordinator is down starts when it's back.
+- A refusal is final for the run, even if what the job lacked was held by a job that was later
+  undone. So even with `--calm`, a home can be refused by a budget that ends the run untouched.
+- A step fails if its node doesn't answer within `--tries`. It's canceled along with the earlier
+  ones, since its request may still arrive. So a bad network can undo a job that there was money for.
+- The longest wait for an answer is 8 seconds, however long an outage lasts.
 - A `--gap` is refused if the last job would start after 30,000 years, near the end of the clock.
   Any run is refused, with exit code 2, if a message, timer or restart falls due after 36,000 years.
 - Each job draws on one budget. Its materials are granted together or not at all.
