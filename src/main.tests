@@ -196,3 +196,121 @@ test "each exit code" with scenarios {
     expect process.wait_for_exit(1m) == 141
   })
 }
+
+// A job that needs `rolls` of loft roll, on a day from February 1 to `last_day`.
+fn job(
+  home: Str,
+  cost: Str = "4000.00",
+  rolls: Int = 10,
+  last_day: Int = 2,
+  budget: Str = "County",
+) -> Text {
+  """
+    \{"home": "{home}", "budget": "{budget}", "cost": {cost}, "materials": \{"loft roll": {rolls}},
+    "earliest": "2027-02-01", "latest": "2027-02-0{last_day}"}
+    """
+}
+
+fn run_plan(
+  jobs: [Text],
+  budgets: Str = `"County": 10000.00`,
+  stock: Str = `"loft roll": 40`,
+  calendars: Str = `"Ben": ["2027-02-01", "2027-02-02"]`,
+  options: Str = "--calm",
+) -> CommandResult {
+  scenarios.write_file(
+    "plan.json",
+    """
+      \{"budgets": \{{budgets}}, "stock": \{{stock}}, "calendars": \{{calendars}},
+      "jobs": [{jobs.join(", ")}]}
+      """,
+  )
+  run_command("plan.json {options}")
+}
+
+fn refusal(kind: Str, first: Str, second: Str) -> CommandResult {
+  CommandResult {
+    exit_code: 1,
+    stderr: "retrofit: plan.json: the {kind} \"{first}\" and \"{second}\" differ only in case, "
+      + "spacing or how an accent is typed\n",
+  }
+}
+
+test "a home that's listed under two spellings is refused" with scenarios {
+  with_tool(() => {
+    expect run_plan([job("3 Birch Lane"), job("7 Dale View"), job("3 Birch Lane ")])
+      == refusal("homes", "3 Birch Lane", "3 Birch Lane ")
+    expect run_plan([job("3 Birch Lane"), job(`3\u00a0BIRCH  Lane`)])
+      == refusal("homes", "3 Birch Lane", "3\u{a0}BIRCH  Lane")
+  })
+}
+
+test "so is an installer, even with an empty calendar" with scenarios {
+  with_tool(() => {
+    jobs = [job("3 Birch Lane", last_day: 1), job("7 Dale View", last_day: 1)]
+    calendars = `"Ben": ["2027-02-01"], "Ana": ["2027-02-03"], " ben": ["2027-02-01"]`
+    expect run_plan(jobs, calendars: calendars) == refusal("installers", "Ben", " ben")
+
+    accented = `"Jos\u00e9 Ruiz": ["2027-02-01"], "Jose\u0301 Ruiz": []`
+    expect run_plan([job("3 Birch Lane")], calendars: accented)
+      == refusal("installers", "Jos\u{e9} Ruiz", "Jose\u{301} Ruiz")
+  })
+}
+
+test "so is a budget or a material, even one that's unused" with scenarios {
+  with_tool(() => {
+    budgets = `"Winter fund": 6000.00, "Winter Fund": 6000.00`
+    expect run_plan([job("3 Birch Lane", budget: "Winter fund")], budgets: budgets)
+      == refusal("budgets", "Winter fund", "Winter Fund")
+    expect run_plan([job("3 Birch Lane")], stock: `"loft roll": 40, "loft  roll": 40`)
+      == refusal("materials", "loft roll", "loft  roll")
+  })
+}
+
+test "other differences make two names, which are printed as typed" with scenarios {
+  with_tool(() => {
+    jobs = [
+      job("1 1 High St", last_day: 1),
+      job("11  High St", last_day: 1),
+      job("county", "2000.01"),
+    ]
+    calendars = `"Jose": ["2027-02-01"], "Jos\u00e9": ["2027-02-01", "2027-02-02"]`
+    expect run_plan(jobs, calendars: calendars) == CommandResult {
+      stdout: """
+        1 1 High St: booked
+          money      holds 4,000.00 from County
+          materials  holds 10 loft roll
+          installer  holds Jose on 2027-02-01
+        11  High St: booked
+          money      holds 4,000.00 from County
+          materials  holds 10 loft roll
+          installer  holds José on 2027-02-01
+        county: undone, because the grant office refused
+          money      refused: only 2,000.00 from County left
+          materials  not asked for
+          installer  not asked for
+
+        Budget             Supplied      Held      Left
+        County            10,000.00  8,000.00  2,000.00
+
+        Material           Supplied      Held      Left
+        loft roll                40        20        20
+
+        Installer's days   Supplied      Held      Left
+        Jose                      1         1         0
+        José                      2         1         1
+
+        Settled after 2.105s, with 2 jobs booked and 1 undone.
+        14 messages sent, 0 lost, 0 repeated. 0 crashes.
+
+        """,
+    }
+  })
+}
+
+test "--job has to match exactly" with scenarios {
+  with_tool(() => {
+    expect run_command(`winter --job "3 birch lane"`)
+      == CommandResult { exit_code: 2, stderr: "retrofit: the plan has no job for 3 birch lane\n" }
+  })
+}

@@ -37,9 +37,8 @@ test "a job may take one day, cost nothing or need no materials" {
   expect edited(`"cavity fill": 12`, "").needs[1].materials == :all_of(Map())
 }
 
-test "names are compared exactly" {
-  expect mistake("3 Birch Lane", each("7 dale view", "7 Dale View ")) == "accepted"
-  expect mistake(`"Ben"`, `"ana"`) == "accepted"
+test "a job's budget and materials have to match exactly" {
+  expect mistake(`"County":`, `"County ":`) == "12 Alder Road: there's no budget named County"
   expect mistake(`"County":`, `"county":`) == "12 Alder Road: there's no budget named County"
   expect mistake(`"loft roll": 14`, `"Loft roll": 14`)
     == "12 Alder Road: the stock doesn't list Loft roll"
