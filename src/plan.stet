@@ -2,6 +2,7 @@
 // nodes.
 import json { Json }
 import time
+import unicode
 import ./protocol { Amount, Bundle, ByStep, Item, Need }
 
 pub type Money = Decimal(2)
@@ -12,6 +13,15 @@ type Name = Text where is_printable(it), "must be one line of text, and not blan
 
 fn is_printable(name: Str) -> Bool {
   not name.is_blank() and not name.chars.any(char => char.is_unsafe_to_print())
+}
+
+// Two names are alike if they have the same key. `name_key` alone keeps the white space inside.
+fn likeness(name: Str) -> Text { unicode.name_key(unicode.words(name).join(" ")) }
+
+spec fn has_none_alike(names: [Text]) -> Bool {
+  every later in 0..names.size {
+    every earlier in 0..later { likeness(names[earlier]) != likeness(names[later]) }
+  }
 }
 
 data PlanFile is Json {
@@ -50,6 +60,27 @@ pub fn parse(source: [u8]) -> Plan fails Mistake {
     has_no_repeats(result.appointments)
       and result.supplies.installer.size == result.appointments.size
       and every amount in result.supplies.installer { amount == 1 }
+  }
+
+  // No home is paid for twice, and no budget or material is counted twice, under two spellings.
+  claim if succeeds {
+    has_none_alike(result.homes)
+      and has_none_alike(result.budgets)
+      and has_none_alike(result.materials)
+  }
+
+  // Nor is an installer listed under two, even with an empty calendar.
+  claim if succeeds {
+    has_none_alike(json.decode_strict<PlanFile>(source).calendars.keys())
+  }
+
+  // So however it's spelled, nobody has two appointments on one day.
+  claim if succeeds {
+    every later, one in result.appointments {
+      every other in result.appointments[..later] {
+        one.date != other.date or likeness(one.installer) != likeness(other.installer)
+      }
+    }
   }
 
   file = json.decode_strict<PlanFile>(source) catch e {

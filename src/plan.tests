@@ -87,3 +87,79 @@ test "a damaged plan is read or refused, and never panics" (position: u16, new_b
   plan = parse(source) catch _ { return }
   expect plan.homes.size == plan.needs.size
 }
+
+type Kind = homes | installers | budgets | materials
+
+// A plan that lists these names, for one kind of thing.
+fn listing(kind: Kind, names: [Text]) -> Text {
+  var lists = ["", "", "", ""]
+  lists[Int(kind)] = names
+    .map(name => match kind {
+      :homes => `{"home": "`
+        + name
+        + `", "budget": "Fund", "cost": 0, "materials": {}, `
+        + `"earliest": "2027-02-01", "latest": "2027-02-01"}`
+      :installers => "\"{name}\": []"
+      :budgets | :materials => "\"{name}\": 1"
+    })
+    .join(", ")
+  if kind is not :budgets { lists[2] = `"Fund": 1` }
+
+  """
+    \{"jobs": [{lists[0]}], "calendars": \{{lists[1]}},
+    "budgets": \{{lists[2]}}, "stock": \{{lists[3]}}}
+    """
+}
+
+// What a reader sees in a name, and the ways that each can be typed.
+type Sign = plain_e | accented_e | sigma | two | squared | space
+type Signs = List<Sign> where it.size <= 4
+
+fn Sign.typed(self, way: u8) -> Text {
+  ways: List<Text> = match self {
+    :plain_e => ["e", "E"]
+    :accented_e => ["\u{e9}", "\u{c9}", "e\u{301}", "E\u{301}"]
+    :sigma => ["σ", "Σ", "ς"]
+    :two => ["2"]
+    :squared => ["²"]
+    :space => [" ", "  ", "\u{a0}", " \u{202f}", "\u{3000}"]
+  }
+
+  ways[Int(way) % ways.size]
+}
+
+data Typing { ways: [u8; 4], leading: u8?, trailing: u8? }
+
+fn Typing.name(self, signs: Signs) -> Text {
+  var name = (@leading.map(way => Sign.space.typed(way)) else "") + "B"
+  for at, sign in signs { name.add(sign.typed(@ways[at])) }
+  name + (@trailing.map(way => Sign.space.typed(way)) else "")
+}
+
+// A run of spaces reads as one, and as none at the end.
+fn as_read(signs: [Sign]) -> List<Sign> {
+  var seen = List<Sign>()
+  for sign in signs {
+    if sign != :space or seen.last() != sign { seen.push(sign) }
+  }
+
+  if seen.last() == Sign.space { _ = seen.pop() }
+  seen
+}
+
+test "two names of one kind are refused if they read the same, and only then" (
+  kind: Kind,
+  signs: Signs,
+  other_signs: Signs?,
+  typings: (Typing, Typing),
+) {
+  others = other_signs else signs
+  (first, second) = (typings.0.name(signs), typings.1.name(others))
+  _ = parse(listing(kind, [first, "Between", second])) catch e {
+    expect as_read(signs) == as_read(others)
+    expect e.message.contains("\"{first}\" and \"{second}\"") == (first != second)
+    return
+  }
+
+  expect as_read(signs) != as_read(others)
+}
