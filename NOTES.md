@@ -1,9 +1,9 @@
 # Notes
 
 ## Open questions about the spec
-- **Should names that differ only in case or spaces be refused?** Here they're different names. So
-  "Ben" and "Ben " can both be booked for one day, and a home that's listed both ways is paid for
-  twice. Refusing them would catch such slips, but also names that really are so alike.
+- **Are Unicode's default rules for case right for these names?** They're what's used here. "Straße"
+  is alike to "STRASSE", and so to "Strasse" too. The Turkish "Işık" and "IŞIK" are two names, since
+  the rules pair I with i.
 - **Should a restarted coordinator send its open orders a few at a time?** Here it sends them all at
   once, and may crash on each. With the default options, only some 25 to 115 jobs finish during the
   storm, however large the plan. Pacing the orders might help, but would change most seeds' runs.
@@ -19,6 +19,7 @@
    stock oversold, or an installer booked twice for one day.
 5. A repeated message changes nothing, so no job is charged twice.
 6. Once the faults stop, every job finishes.
+7. No plan that runs has two homes, or two installers, whose names are alike (see README.md).
 
 ## Other rules
 - Jobs start in the plan's order, `--gap` apart, and overlap. Scarce supplies go to whichever
@@ -33,10 +34,12 @@
 - Each job draws on one budget. Its materials are granted together or not at all.
 - A job may cost nothing or need no materials. It still takes all three steps.
 - If several installers are free on the earliest day, the one listed first gets the job.
-- Money has two decimal places and no currency. Names are compared exactly, including their case.
+- Money has two decimal places and no currency.
 - A plan is refused if it has an unknown field, a negative amount, a blank or unprintable name, two
   jobs for one home, a date twice in one calendar, a job whose `earliest` is after its `latest`, or
   a job that names a budget or material that isn't listed.
+- A plan with alike names is refused for the first such pair among its homes, or else its
+  installers, budgets or materials. A name that's repeated exactly is reported ahead of those.
 - Faults stop `--storm` after the last job is due to start, and any node that's down restarts then.
   Messages that are already held up still arrive late.
 - A coordinator that restarts counts its tries from the start again.

@@ -72,6 +72,15 @@ plan finish among the faults, try `--gap 2s --crash 1 --downtime 1s`.
 A calendar lists the days that an installer is free. A job takes one whole day, the first that's
 free from `earliest` to `latest`.
 
+A plan is refused if two homes, two installers, two budgets or two materials in the stock are
+**alike**, even if one is unused. Names are alike if they differ only in case, in white space at
+either end, in the length or kind of a run of white space inside, or in whether an accented letter
+is typed as one character or two.
+
+Any other difference makes two names, so these slips aren't caught: "Jose" and "José", "1 1 High St"
+and "11 High St", "Rd" and "Road", or a stray zero-width character. Names are printed as typed, and
+a job's budget, its materials and `--job` have to match exactly.
+
 ## How it works
 
 - **The grant office, depot and scheduler** (src/owner.stet) save one record for each job before
@@ -104,10 +113,12 @@ and src/owner.stet).
   through, it moves on. It never goes back, and finishes within six moves. The coordinator asks for
   a timer for every unfinished job, including after a restart.
 
-These are proved of the calendars, once the JSON has been read (src/plan.stet).
+These are proved of the plan, once the JSON has been read (src/plan.stet).
 
+- No plan is accepted in which two homes, installers, budgets or materials have the same key for
+  comparing names. That names get the same key just when they're alike is only tested.
 - The scheduler is supplied with each listed day of each installer exactly once, and with no others.
-  So nobody is booked twice for one day, unless the plan lists them under two spellings.
+  So nobody is booked twice for one day, unless they're listed under names that aren't alike.
 - The appointments are in order of date, and a job may take exactly those from its `earliest` to its
   `latest`.
 
@@ -121,9 +132,9 @@ or nothing, and treat the coordinator's phases as saved as soon as they change.
 - **The simulated faults.** Tests look at what's saved and sent at each point where a node can
   crash. src/timeline.tests checks generated runs for when the storm ends, when nodes come back,
   when jobs start, when orders are sent again, and that just the messages that were sent arrive.
-- **The rest of reading the plan:** its names, costs and materials, which plans are refused, that
-  installers who are free on the same day stay in the order listed, and that the appointments and
-  each job's days are handed to the nodes unchanged.
+- **The rest of reading the plan:** its names, costs and materials, which other plans are refused,
+  that installers who are free on the same day stay in the order listed, and that the appointments
+  and each job's days are handed to the nodes unchanged.
 - **The options, the history and the report.** src/model.tests takes generated plans from JSON to
   report, and compares that with books of its own. Other tests audit the history.
 - **10,000 jobs.** test/large.sh audits the history and the report of four runs. In two of them, the

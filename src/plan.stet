@@ -99,6 +99,11 @@ pub fn parse(source: [u8]) -> Plan fails Mistake {
     }
   }
 
+  refuse_alike("homes", homes.keys())
+  refuse_alike("installers", file.calendars.keys())
+  refuse_alike("budgets", budgets)
+  refuse_alike("materials", materials)
+
   Plan {
     homes: homes.keys(),
     needs: file.jobs.map(job => catalog.needs_of(job)),
@@ -110,6 +115,27 @@ pub fn parse(source: [u8]) -> Plan fails Mistake {
       materials: file.stock.values(),
       installer: List.filled(appointments.size, Amount(1)),
     },
+  }
+}
+
+fn refuse_alike(kind: Str, names: [Text]) fails Mistake {
+  claim succeeds == has_none_alike(names)
+
+  var seen = Map<Text, Size>()
+  for at, name in names {
+    invariant has_none_alike(names[..at])
+    invariant every earlier in 0..at { seen.has(likeness(names[earlier])) }
+    invariant every key, earlier in seen { earlier < at and likeness(names[earlier]) == key }
+
+    key = likeness(name)
+    if seen.get(key) is some(earlier) {
+      fail Mistake {
+        message: "the {kind} \"{names[earlier]}\" and \"{name}\" differ only in case, "
+          + "spacing or how an accent is typed",
+      }
+    }
+
+    seen[key] = at
   }
 }
 

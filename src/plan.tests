@@ -163,3 +163,25 @@ test "two names of one kind are refused if they read the same, and only then" (
 
   expect as_read(signs) != as_read(others)
 }
+
+test "a home that's repeated exactly is named as that, even after one that's only alike" {
+  expect parse(listing(:homes, ["Elm", "elm", "Elm"])) fails Mistake {
+    message: "there are two jobs for Elm",
+  }
+}
+
+test "the limits of what's alike" {
+  expect parse(listing(:homes, [
+    "Hauptstraße 1",
+    each("HAUPTSTRASSE 1", "Hauptstrasse 1"),
+  ])) fails Mistake { .. }
+
+  for (first, second) in [("Elm Rd", "Elm Road"), ("Elm", "Elm\u{200b}"), ("Işık", "IŞIK")] {
+    expect parse(listing(:homes, [first, second])).homes == [first, second]
+  }
+}
+
+test "names of different kinds may be alike" {
+  expect parse(winter.replace("Ana", "COUNTY").replace("draft strip", "county")) succeeds
+  expect edited("3 Birch Lane", each("ben", "County ", "Loft Roll")) succeeds
+}
