@@ -1,5 +1,5 @@
 import ./coordinator { Failure }
-import ./protocol { Step }
+import ./protocol { Amount, ByStep, Step }
 import ./timeline
 
 const winter: [u8] = embed "../examples/winter.json"
@@ -145,6 +145,51 @@ fn stormy(seed: Int) -> Settings {
     crash: 15,
     gap: 3s,
   }
+}
+
+// The example's first job many times over, with supplies for them all.
+fn season(jobs: Size) -> Plan {
+  example = plan.parse(winter)
+  Plan {
+    ..example,
+    needs: List.filled(jobs, ByStep { ..example.needs[0], installer: :one_of(0, jobs) }),
+    supplies: ByStep {
+      money: [420_000 * jobs],
+      materials: List.filled(3, Amount(14 * jobs)),
+      installer: List.filled(jobs, Amount(1)),
+    },
+  }
+}
+
+// Enough for nine in ten to be a share, and not one job's luck.
+type SeasonSize = Int where 100 <= it <= 600
+type GapMs = Int where 0 <= it <= 2000
+
+test "under the default faults, a backlog of any size clears at two seconds a job or better" (
+  seed: Int,
+  jobs: SeasonSize,
+  gap_ms: GapMs,
+) {
+  set_time_limit(120s)
+  (gap, storm_end) = (Duration.from_ms(gap_ms), 2s * jobs + 1m)
+  settings = Settings {
+    seed,
+    faults: Faults { loss: 10, repeat: 10, late: 10, delay: 15s },
+    crash: 4,
+    downtime: 4s,
+    gap,
+    storm: storm_end - gap * (jobs - 1),
+    tries: 4,
+  }
+
+  given = season(jobs)
+  outcome = run(given, settings)
+  audit(given, outcome)
+  timeline.check(outcome, settings)
+  booked = outcome.history.count(
+    event => event.time < storm_end and event.happening is :saved(:phase(_, :complete))
+  )
+  expect 10 * booked >= 9 * jobs
 }
 
 test "a node does nothing while it's down, and always comes back" (seed: Int) {
