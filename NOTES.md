@@ -4,9 +4,6 @@
 - **Are Unicode's default rules for case right for these names?** They're what's used here. "Straße"
   is alike to "STRASSE", and so to "Strasse" too. The Turkish "Işık" and "IŞIK" are two names, since
   the rules pair I with i.
-- **Should a restarted coordinator send its open orders a few at a time?** Here it sends them all at
-  once, and may crash on each. With the default options, only some 25 to 115 jobs finish during the
-  storm, however large the plan. Pacing the orders might help, but would change most seeds' runs.
 
 ## What must always hold
 1. Once the network settles, every job holds its money, its materials and its appointment, or it
@@ -18,12 +15,13 @@
 4. A reservation is refused whenever the remaining grant money can't cover it, and only then. Nor is
    stock oversold, or an installer booked twice for one day.
 5. A repeated message changes nothing, so no job is charged twice.
-6. Once the faults stop, every job finishes.
+6. However often the coordinator crashes, it forgets no job. Once the faults stop, every job
+   finishes.
 7. No plan that runs has two homes, or two installers, whose names are alike (see README.md).
 
 ## Other rules
 - Jobs start in the plan's order, `--gap` apart, and overlap. Scarce supplies go to whichever
-  request arrives first. A job that's due while the coordinator is down starts when it's back.
+  request arrives first. A job that's due while the coordinator is down starts at its turn.
 - A refusal is final for the run, even if what the job lacked was held by a job that was later
   undone. So even with `--calm`, a home can be refused by a budget that ends the run untouched.
 - A step fails if its node doesn't answer within `--tries`. It's canceled along with the earlier
@@ -42,6 +40,14 @@
   installers, budgets or materials. A name that's repeated exactly is reported ahead of those.
 - Faults stop `--storm` after the last job is due to start, and any node that's down restarts then.
   Messages that are already held up still arrive late.
-- A coordinator that restarts counts its tries from the start again.
+- A restarted coordinator gives a turn to each unfinished job, started or not, in the plan's order.
+  The first turn is at the restart, and each other is 50 ms after the one before. If the job isn't
+  due to start by then, its turn is when it's due. At its turn, a job's order is sent.
+- The turns are fixed at the restart, and only another restart changes them. So the pace goes on
+  after the storm, and holds back new jobs if `--gap` is under 50 ms. Before the coordinator's first
+  crash there's no pacing.
+- An answer that comes for a job that's waiting for its turn moves it on at once, and that turn then
+  passes with nothing sent.
+- A coordinator that restarts counts its tries from the start again. Waiting for a turn uses none.
 - The report counts a message as lost if the network dropped it, or it reached a node that was down.
   A repeated message counts once, if either copy or both did.

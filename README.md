@@ -18,21 +18,22 @@ the nodes crash and restart.
 The same options always give the same run, and `--seed` picks another. `--job` follows one home.
 Here a cancellation overtakes its request, and the depot crashes between the two:
 
-    $ tmp/main examples/winter.json --seed 155 --late 30 --crash 10 --tries 1 --job "3 Birch Lane"
+    $ tmp/main examples/winter.json --seed 2643 --late 30 --crash 10 --tries 1 --job "3 Birch Lane"
     Seconds  Node          Home          Event
-      1.060  grant office  3 Birch Lane  reserves 2,750.50 from Winter fund
-      1.089  coordinator   3 Birch Lane  moves on to the materials
-      2.089  coordinator   3 Birch Lane  cancels the materials, because no answer came from the depot in time
-      2.100  coordinator                 CRASHES before it can send anything
-      2.119  depot         3 Birch Lane  saves a cancellation that came ahead of its request
-      2.999  coordinator                 restarts from what it had saved
-      3.095  coordinator   3 Birch Lane  cancels the money, because no answer came from the depot in time
-      3.128  grant office  3 Birch Lane  releases 2,750.50 from Winter fund
-      3.169  coordinator   3 Birch Lane  marks the job UNDONE
-      3.171  depot                       CRASHES before it can act
-      6.041  depot                       restarts from what it had saved
-      7.202  coordinator                 CRASHES
-      7.402  depot         3 Birch Lane  ignores late request #6, which is already canceled
+      1.025  grant office  3 Birch Lane  reserves 2,750.50 from Winter fund
+      1.097  coordinator   3 Birch Lane  moves on to the materials
+      2.097  coordinator   3 Birch Lane  cancels the materials, because no answer came from the depot in time
+      2.138  depot         3 Birch Lane  saves a cancellation that came ahead of its request
+      2.138  depot                       CRASHES
+      2.167  coordinator   3 Birch Lane  cancels the money, because no answer came from the depot in time
+      2.187  grant office  3 Birch Lane  releases 2,750.50 from Winter fund
+      2.260  coordinator   3 Birch Lane  marks the job UNDONE
+      3.108  coordinator                 CRASHES before it can act
+      4.461  depot                       restarts from what it had saved
+      6.243  coordinator                 restarts from what it had saved
+      6.703  scheduler                   CRASHES before it can send anything
+      7.293  coordinator                 CRASHES before it can act
+      9.086  depot         3 Birch Lane  ignores late request #5, which is already canceled
 
     3 Birch Lane: undone, because no answer came from the depot in time
       money      released 2,750.50 from Winter fund
@@ -49,10 +50,10 @@ Every retry is simulated and kept, which takes about 80 KB for each hour that a 
 outage can use up the memory: 1,000 jobs with `--loss 100 --crash 0 --storm 24h` take 2 GB, and
 10,000 would take about 20 GB.
 
-`--crash` is a chance for each action, and a coordinator that restarts sends every open order again.
-So once it has a large backlog, it keeps crashing before the answers come, and few jobs finish until
-the storm ends. With the default options, a few hundred jobs are enough for that. To see a large
-plan finish among the faults, try `--gap 2s --crash 1 --downtime 1s`.
+`--crash` is a chance for each action, so a restarted coordinator takes up its jobs one at a time.
+With the default options and supplies for every job, over nine in ten then finish before the storm
+ends. It has little time to spare, though. With a shorter `--gap`, harsher faults or thousands of
+jobs to undo, a backlog builds up and clears after the storm.
 
 ## The plan
 
@@ -87,7 +88,8 @@ a job's budget, its materials and `--job` have to match exactly.
   they answer, and never delete it. After a crash they work out what's left from those records.
 - **The coordinator** (src/coordinator.stet) saves each job's phase before it sends an order. It
   waits 1, 2, 4 and then 8 seconds for an answer. It gives up on a request after `--tries` tries,
-  and never on a cancellation. A crash loses its timers, so it sends each open order again.
+  and never on a cancellation. A crash loses its timers, so it sends each open order again, in the
+  plan's order and 50 ms apart. NOTES.md has the exact pace.
 - **The simulation** (src/simulation.stet) can crash a node before it saves, between saving and
   sending, or after both. It assumes that a save is all or nothing, and that messages aren't
   garbled.
@@ -131,7 +133,11 @@ or nothing, and treat the coordinator's phases as saved as soon as they change.
   stop the faults. It's tested on generated runs, and checked at the end of each run.
 - **The simulated faults.** Tests look at what's saved and sent at each point where a node can
   crash. src/timeline.tests checks generated runs for when the storm ends, when nodes come back,
-  when jobs start, when orders are sent again, and that just the messages that were sent arrive.
+  when jobs start, when each has its turn after a restart, when orders are sent again, and that just
+  the messages that were sent arrive.
+- **That a season keeps up.** With the default options, test/season.sh has nine jobs in ten booked
+  during the storm: of 300 over seeds 1 to 20, and of 10,000 over seeds 1 to 5. Generated seasons
+  check that a backlog clears too.
 - **The rest of reading the plan:** its names, costs and materials, which other plans are refused,
   that installers who are free on the same day stay in the order listed, and that the appointments
   and each job's days are handed to the nodes unchanged.
@@ -139,4 +145,5 @@ or nothing, and treat the coordinator's phases as saved as soon as they change.
   report, and compares that with books of its own. Other tests audit the history.
 - **10,000 jobs.** test/large.sh audits the history and the report of four runs. In two of them, the
   jobs have to finish during the storm, with thousands undone and hundreds of cancellations ahead of
-  their requests. One of those two has crashes. In the other two runs, a backlog clears afterward.
+  their requests. One of those two has crashes. In the third, with the default options, seven in ten
+  have to finish by then, and in the fourth a backlog clears afterward.

@@ -37,6 +37,11 @@ pub fn Timer.wait(self) -> Duration {
   }
 }
 
+// How far apart a restarted coordinator takes up its jobs. Any action may crash it, so at a quicker
+// pace it tends to crash before the answers come, and at a slower one it falls behind new jobs.
+// With the default options, nine jobs in ten finish during the storm at about 20 to 75 ms.
+pub const restart_pace = 50ms
+
 // An order to send, and the timer to set in case it isn't answered.
 pub data Attempt { message: Message, timer: Timer }
 

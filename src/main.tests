@@ -30,7 +30,7 @@ test "the example's report" with scenarios {
 
 test "one job's history, where a cancellation overtakes its request" with scenarios {
   with_tool(() => {
-    expect run_command(`winter --seed 155 --late 30 --crash 10 --tries 1 --job "3 Birch Lane"`)
+    expect run_command(`winter --seed 2643 --late 30 --crash 10 --tries 1 --job "3 Birch Lane"`)
       == CommandResult { stdout: birch_history.utf8_lossy() }
   })
 }

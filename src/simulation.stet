@@ -1,7 +1,7 @@
 // Runs a plan on a simulated network and clock. The same settings always give the same run.
 import random
 import ./cluster { Cluster, Input, MessageId, Node, Reaction, Saved }
-import ./coordinator { Timer, Tries }
+import ./coordinator { Timer, Tries, restart_pace }
 import ./network { Faults, Percent }
 import ./plan { Plan }
 
@@ -78,7 +78,7 @@ pub fn run(plan: Plan, settings: Settings) -> Run {
     calm_from: settings.last_start(plan) + settings.storm,
   }
 
-  simulation.start(:coordinator)
+  simulation.start(:coordinator, pace: 0s)
   while simulation.agenda.pop(is_sooner) is some(next) {
     simulation.now = next.time
     match next.task {
@@ -91,9 +91,13 @@ pub fn run(plan: Plan, settings: Settings) -> Run {
   Run { cluster: simulation.cluster, history: simulation.history }
 }
 
-fn Simulation.start(edit self, node: Node) {
+// Gives each unfinished job its turn, once it's due and at least `pace` after the one before.
+fn Simulation.start(edit self, node: Node, pace: Duration) {
+  var next_free: Duration = @now
   for timer in @cluster.restart(node) {
-    @schedule(max(@now, @settings.gap * timer.job), :input(:timer(timer)))
+    turn = max(next_free, @settings.gap * timer.job)
+    @schedule(turn, :input(:timer(timer)))
+    next_free = turn + pace
   }
 }
 
@@ -143,7 +147,7 @@ fn Simulation.restart(edit self, node: Node) {
 
   @log(:restarted(node))
   _ = @down.swap_remove(node)
-  @start(node)
+  @start(node, restart_pace)
 }
 
 fn Simulation.send(edit self, id: MessageId) {

@@ -1,5 +1,5 @@
-// Checks that a run's history keeps the README's rules about time and faults. The numbers here are
-// the README's, and not the simulation's own constants.
+// Checks that a run's history keeps the rules about time and faults in README.md and NOTES.md. The
+// numbers here are theirs, and not the simulation's own constants.
 import ./cluster { MessageId, Node }
 import ./protocol { JobId, Message }
 import ./simulation { Run, Settings }
@@ -10,7 +10,8 @@ pub fn check(outcome: Run, settings: Settings) {
   expect outcome.history.map(event => event.time).is_sorted()
   check_deliveries(outcome, settings, storm_end)
   check_outages(outcome, settings, storm_end)
-  check_starts(outcome, settings)
+  check_starts(outcome)
+  check_turns(outcome, settings)
   check_retries(outcome, settings)
 }
 
@@ -58,19 +59,54 @@ fn check_outages(outcome: Run, settings: Settings, storm_end: Duration) {
   }
 }
 
-// Jobs start in order, each when it's due or else as soon as the coordinator is back.
-fn check_starts(outcome: Run, settings: Settings) {
-  var started = 0, up_since = 0s
+// Jobs start in the plan's order.
+fn check_starts(outcome: Run) {
+  var started = 0
   for event in outcome.history {
-    if event.happening is :restarted(:coordinator) { up_since = event.time }
     :sent(id, _) = event.happening else continue
     job = outcome.cluster.messages[id].job
     if job < started { continue }
-    expect job == started and event.time == max(settings.gap * job, up_since)
+    expect job == started
     started += 1
   }
 
   expect started == outcome.cluster.coordinator.phases.size
+}
+
+// A job's first order is sent when it's due. After a restart, each unfinished job's order is sent
+// exactly at its turn, unless an answer has moved it on by then.
+fn check_turns(outcome: Run, settings: Settings) {
+  var is_finished = List.filled(outcome.cluster.coordinator.phases.size, false)
+  var turns = Map.of(List.filled_by(is_finished.size, job => job), job => (job, settings.gap * job))
+  for event in outcome.history {
+    match event.happening {
+      :crashed(:coordinator, _) => {
+        expect turns.all((_, turn) => turn >= event.time)
+        turns.clear()
+      }
+      :restarted(:coordinator) => {
+        var previous: Duration? = none
+        for job in 0..is_finished.size {
+          if is_finished[job] { continue }
+          earliest = if previous is some(turn) { turn + 50ms } else { event.time }
+          turns[job] = max(earliest, settings.gap * job)
+          previous = turns[job]
+        }
+      }
+      :saved(:phase(job, phase)) => {
+        is_finished[job] = phase is :complete | :undone(_)
+        if turns.swap_remove(job) is some(turn) { expect event.time <= turn }
+      }
+      :sent(id, _) if outcome.cluster.messages[id].body is :order(_) => {
+        job = outcome.cluster.messages[id].job
+        expect event.time >= settings.gap * job
+        if turns.swap_remove(job) is some(turn) { expect event.time == turn }
+      }
+      else => {}
+    }
+  }
+
+  expect turns.is_empty()
 }
 
 type Waiting { order: Message, since: Duration, tries: Int }

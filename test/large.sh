@@ -97,7 +97,9 @@ audit 20058 "finished=9900 $undoing unsent_answers=100 late_requests_after_a_cra
 # All the jobs compete at once, and finish while messages are still being lost and held up.
 audit 600 "finished=10000 $undoing" --gap 0s --storm 10m --late 30 --crash 0 --tries 2
 
-# Here the coordinator falls behind. Each restart sends so many orders again that it crashes before
-# they're answered, so nearly all the jobs are a backlog that has to clear after the storm.
+# The default options. Undoing half of the jobs takes more messages than test/season.sh needs, so the
+# coordinator falls behind near the end.
+audit 10059 "finished=7000" --gap 1s
+
+# The storm is too short for so many jobs, so nearly all are a backlog that has to clear after it.
 audit 60 "" --gap 0s
-audit 10059 "" --gap 1s
