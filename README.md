@@ -114,6 +114,9 @@ and src/owner.stet).
 - No job can be stuck. Each time that its timer runs out and the order and its answer both get
   through, it moves on. It never goes back, and finishes within six moves. The coordinator asks for
   a timer for every unfinished job, including after a restart.
+- After a restart, it asks for just one timer for each job, in the plan's order. None of those is
+  set for before its job is due, or has used a try (src/simulation.stet). That the turns then come
+  in that order, 50 ms apart, is only tested.
 
 These are proved of the plan, once the JSON has been read (src/plan.stet).
 

@@ -2,7 +2,9 @@
 //
 // The network never holds a message, only its number. It may deliver any number at any time, as
 // often as it likes or never, so whatever holds for a Cluster holds on every network.
-import ./coordinator { Attempt, Coordinator, Failure, Phase, Timer, Tries, moves_left }
+import ./coordinator {
+  Attempt, Coordinator, Failure, Phase, Timer, Tries, are_in_plan_order, moves_left,
+}
 import ./owner { Owner, Record, is_right_decision }
 import ./protocol { Amount, ByStep, JobId, Message, Need, Step, meets }
 
@@ -304,6 +306,9 @@ pub fn Cluster.restart(edit self, node: Node) -> List<Timer> {
       phase.is_finished() or result.has(Timer { job, phase, tries: 0 })
     }
   }
+
+  // It takes them up once each, in the plan's order.
+  claim are_in_plan_order(result)
 
   // A restart decides nothing.
   claim @coordinator.phases == (old self).coordinator.phases

@@ -27,6 +27,13 @@ pub spec fn moves_left(phase: Phase) -> Int {
 // A reminder to send an order again, which has been sent `tries` times. Timers are only in memory.
 pub data Timer { job: JobId, phase: Phase, tries: Size }
 
+// This also means that no job has two of them.
+pub spec fn are_in_plan_order(timers: [Timer]) -> Bool {
+  every later in 0..timers.size {
+    every earlier in 0..later { timers[earlier].job < timers[later].job }
+  }
+}
+
 // How long to wait for an answer.
 pub fn Timer.wait(self) -> Duration {
   match @tries {
@@ -70,6 +77,8 @@ pub fn Coordinator.resume(self) -> List<Timer> {
   claim every job, phase in @phases {
     phase.is_finished() or result.has(Timer { job, phase, tries: 0 })
   }
+
+  claim are_in_plan_order(result)
 
   var timers = List<Timer>()
   for job, phase in @phases {

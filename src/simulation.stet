@@ -93,6 +93,11 @@ pub fn run(plan: Plan, settings: Settings) -> Run {
 
 // Gives each unfinished job its turn, once it's due and at least `pace` after the one before.
 fn Simulation.start(edit self, node: Node, pace: Duration) {
+  // No turn comes before its job is due, or uses up a try.
+  claim before Simulation.schedule(_, due, task) {
+    task is :input(:timer(timer)) and due >= (old @settings).gap * timer.job and timer.tries == 0
+  }
+
   var next_free: Duration = @now
   for timer in @cluster.restart(node) {
     turn = max(next_free, @settings.gap * timer.job)
