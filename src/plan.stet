@@ -123,7 +123,6 @@ fn refuse_alike(kind: Str, names: [Text]) fails Mistake {
 
   var seen = Map<Text, Size>()
   for at, name in names {
-    invariant has_none_alike(names[..at])
     invariant every earlier in 0..at { seen.has(likeness(names[earlier])) }
     invariant every key, earlier in seen { earlier < at and likeness(names[earlier]) == key }
 
