@@ -25,7 +25,8 @@
 - A refusal is final for the run, even if what the job lacked was held by a job that was later
   undone. So even with `--calm`, a home can be refused by a budget that ends the run untouched.
 - A step fails if its node doesn't answer within `--tries`. It's canceled along with the earlier
-  ones, since its request may still arrive. So a bad network can undo a job that there was money for.
+  ones, since its request may still arrive. So a bad network can undo a job that there was money
+  for.
 - The longest wait for an answer is 8 seconds, however long an outage lasts.
 - A `--gap` is refused if the last job would start after 30,000 years, near the end of the clock.
   Any run is refused, with exit code 2, if a message, timer or restart falls due after 36,000 years.

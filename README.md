@@ -88,8 +88,8 @@ a job's budget, its materials and `--job` have to match exactly.
   they answer, and never delete it. After a crash they work out what's left from those records.
 - **The coordinator** (src/coordinator.stet) saves each job's phase before it sends an order. It
   waits 1, 2, 4 and then 8 seconds for an answer. It gives up on a request after `--tries` tries,
-  and never on a cancellation. A crash loses its timers, so it sends each open order again, in the
-  plan's order and 50 ms apart. NOTES.md has the exact pace.
+  and never on a cancellation. A crash loses its timers, so it sends each open order again, in
+  the plan's order and 50 ms apart. NOTES.md has the exact pace.
 - **The simulation** (src/simulation.stet) can crash a node before it saves, between saving and
   sending, or after both. It assumes that a save is all or nothing, and that messages aren't
   garbled.
@@ -114,9 +114,9 @@ and src/owner.stet).
 - No job can be stuck. Each time that its timer runs out and the order and its answer both get
   through, it moves on. It never goes back, and finishes within six moves. The coordinator asks for
   a timer for every unfinished job, including after a restart.
-- After a restart, it asks for just one timer for each job, in the plan's order. None of those is
-  set for before its job is due, or has used a try (src/simulation.stet). That the turns then come
-  in that order, 50 ms apart, is only tested.
+- A restarted coordinator lists each unfinished job once, in the plan's order. No job's turn is set
+  before it's due to start, and each turn begins with no tries used (src/simulation.stet). That the
+  turns then come in that order, 50 ms apart, is only tested.
 
 These are proved of the plan, once the JSON has been read (src/plan.stet).
 
