@@ -1,9 +1,7 @@
 # Notes
 
 ## Open questions about the spec
-- **Are Unicode's default rules for case right for these names?** They're what's used here. "Straße"
-  is alike to "STRASSE", and so to "Strasse" too. The Turkish "Işık" and "IŞIK" are two names, since
-  the rules pair I with i.
+None.
 
 ## What must always hold
 1. Once the network settles, every job holds its money, its materials and its appointment, or it
@@ -37,6 +35,8 @@
 - A plan is refused if it has an unknown field, a negative amount, a blank or unprintable name, two
   jobs for one home, a date twice in one calendar, a job whose `earliest` is after its `latest`, or
   a job that names a budget or material that isn't listed.
+- Case in names follows Unicode's default rules. "Straße" is alike to "STRASSE", and so to "Strasse"
+  too. The Turkish "Işık" and "IŞIK" are two names, since the rules pair I with i.
 - A plan with alike names is refused for the first such pair among its homes, or else its
   installers, budgets or materials. A name that's repeated exactly is reported ahead of those.
 - Faults stop `--storm` after the last job is due to start, and any node that's down restarts then.
