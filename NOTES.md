@@ -10,12 +10,16 @@ None.
    jobs hold add up to what was supplied.
 3. A cancellation that arrives ahead of its request is remembered, even through a crash, and the
    late request takes nothing.
-4. A reservation is refused whenever the remaining grant money can't cover it, and only then. Nor is
-   stock oversold, or an installer booked twice for one day.
+4. Unless it was canceled first, a job gets its money just when what's left in its budgets, within
+   their limits, can cover it. Nor is stock oversold, or an installer booked twice for one day.
 5. A repeated message changes nothing, so no job is charged twice.
 6. However often the coordinator crashes, it forgets no job. Once the faults stop, every job
    finishes.
 7. No plan that runs has two homes, or two installers, whose names are alike (see README.md).
+8. A job's shares add up to exactly its cost, to the cent, and none is above its limit, however large
+   the amounts. They're decided once, on the first request.
+9. Each budget gets back exactly what it paid toward an undone job, once, and its rows in the
+   statement add up to its Held in the report.
 
 ## Other rules
 - Jobs start in the plan's order, `--gap` apart, and overlap. Scarce supplies go to whichever
@@ -28,13 +32,18 @@ None.
 - The longest wait for an answer is 8 seconds, however long an outage lasts.
 - A `--gap` is refused if the last job would start after 30,000 years, near the end of the clock.
   Any run is refused, with exit code 2, if a message, timer or restart falls due after 36,000 years.
-- Each job draws on one budget. Its materials are granted together or not at all.
+- A job's shares are reserved together or not at all, and so are its materials.
+- For a job with `funding`, the history and the report give budgets in the list's order. A request
+  names them all, and a refusal gives every share, even if the list has one entry. Elsewhere only
+  shares above zero appear, or `0.00 from` the first budget if the job costs nothing.
 - A job may cost nothing or need no materials. It still takes all three steps.
 - If several installers are free on the earliest day, the one listed first gets the job.
 - Money has two decimal places and no currency.
 - A plan is refused if it has an unknown field, a negative amount, a blank or unprintable name, two
   jobs for one home, a date twice in one calendar, a job whose `earliest` is after its `latest`, or
   a job that names a budget or material that isn't listed.
+- A `null` is a bad value, and never stands for a field that's left out. A `percent` is written with
+  no point, so 50.0 is refused.
 - Case in names follows Unicode's default rules. "Straße" is alike to "STRASSE", and so to "Strasse"
   too. The Turkish "Işık" and "IŞIK" are two names, since the rules pair I with i.
 - A plan with alike names is refused for the first such pair among its homes, or else its
@@ -52,3 +61,5 @@ None.
 - A coordinator that restarts counts its tries from the start again. Waiting for a turn uses none.
 - The report counts a message as lost if the network dropped it, or it reached a node that was down.
   A repeated message counts once, if either copy or both did.
+- In the statement, a field is put in double quotes only if it has a comma or a double quote, and its
+  double quotes are doubled. Lines end with a line feed. With no rows, the header is printed alone.
