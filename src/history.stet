@@ -106,8 +106,7 @@ table crash(point: CrashPoint) -> Str {
 
 fn Narrator.contents(self, message: Message) -> Text {
   match message.body {
-    :order(:reserve(:all_of(bundle))) => "reserve {wording.bundle(@given, message.step, bundle)}"
-    :order(:reserve(:one_of(_, _))) => "book an installer"
+    :order(:reserve(need)) => wording.request(@given, message.step, need)
     :order(:cancel) => "cancel"
     :answer(answer) => answer.name
   }

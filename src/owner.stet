@@ -2,7 +2,10 @@
 // them, each with its own supplies.
 import ./protocol { Amount, Answer, Bundle, Item, JobId, Need, Order, meets }
 
-pub type Shortage = too_little(item: Item, left: Amount) | none_free
+pub type Shortage =
+  | too_little(item: Item, left: Amount)
+  | shares_short(cost: Amount, shares: Bundle)
+  | none_free
 
 // What a node has saved about a job. A record is never deleted, since a request may still be on its
 // way, and it would then look new.
@@ -43,15 +46,37 @@ pub spec fn total_held(records: Map<JobId, Record>, item: Item) -> Int {
 spec fn covers(left: [Amount], need: Need) -> Bool {
   match need {
     :all_of(bundle) => every item, amount in bundle { item < left.size and amount <= left[item] }
+    :split(cost, limits) => cost <= available(left, limits)
     :one_of(first, end) => any item in first..end { item < left.size and left[item] > 0 }
   }
 }
 
-// Whether no free appointment was passed over for a later one.
+// The most that one budget can pay toward a job.
+spec fn most_from(left: [Amount], item: Item, limit: Amount) -> Int {
+  min(limit, left.get(item) else 0)
+}
+
+// The most that a job's budgets can pay together, in whatever order.
+spec fn available(left: [Amount], limits: Bundle) -> Int {
+  limits.entry_list().sum(entry => most_from(left, entry.key, entry.value))
+}
+
+// Whether each budget, in the order listed, pays all that it can of what's still unpaid.
+spec fn are_paid_in_turn(shares: Bundle, left: [Amount], cost: Amount, limits: Bundle) -> Bool {
+  shares.keys() == limits.keys() and every at, entry in limits.entry_list() {
+    shares.values()[at]
+      == min(cost - shares.values()[..at].sum(), most_from(left, entry.key, entry.value))
+  }
+}
+
+// Whether no budget or free appointment was passed over for a later one.
 spec fn is_first_choice(bundle: Bundle, left: [Amount], need: Need) -> Bool {
-  :one_of(first, _) = need else return true
-  every item, _ in bundle {
-    every earlier in first..item { left.get(earlier) == 0 }
+  match need {
+    :all_of(_) => true
+    :split(cost, limits) => are_paid_in_turn(bundle, left, cost, limits)
+    :one_of(first, _) => every item, _ in bundle {
+      every earlier in first..item { left.get(earlier) == 0 }
+    }
   }
 }
 
@@ -60,6 +85,10 @@ spec fn explains(shortage: Shortage, left: [Amount], need: Need) -> Bool {
   match shortage {
     :too_little(item, amount) =>
       left.get(item) == amount and need is :all_of(bundle) and amount < amount_in(bundle, item)
+    :shares_short(cost, shares) => need is :split(asked, limits)
+      and cost == asked
+      and are_paid_in_turn(shares, left, cost, limits)
+      and shares.values().sum() < cost
     :none_free => need is :one_of(_, _)
   }
 }
@@ -144,6 +173,11 @@ fn choose(left: [Amount], need: Need) -> Bundle fails Shortage {
 
       bundle
     }
+    :split(cost, limits) => {
+      shares = share_out(left, cost, limits)
+      if shares.values().sum() < cost { fail Shortage.shares_short(cost, shares) }
+      shares
+    }
     :one_of(first, end) => {
       for item in first..end {
         if left[item] > 0 { return Map.of_pairs([(item, 1)]) }
@@ -152,6 +186,18 @@ fn choose(left: [Amount], need: Need) -> Bundle fails Shortage {
       fail Shortage.none_free
     }
   }
+}
+
+// Gives every budget a share, even of zero. Together they may fall short of the cost.
+fn share_out(left: [Amount], cost: Amount, limits: Bundle) -> Bundle {
+  var shares: Bundle = Map(), unpaid = cost
+  for item, limit in limits {
+    share = min(unpaid, min(limit, left[item]))
+    shares[item] = share
+    unpaid -= share
+  }
+
+  shares
 }
 
 fn deduct(edit left: List<Amount>, bundle: Bundle) {

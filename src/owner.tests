@@ -77,3 +77,43 @@ test "a budget agrees with a simple model" (moves: List<Move>) {
     expect office.left == [10 - holds.sum()]
   }
 }
+
+fn split(cost: Amount, limits: List<(Item, Amount)>) -> Order {
+  :reserve(:split(cost, Map.of_pairs(limits)))
+}
+
+test "each budget in turn pays the least of what's unpaid, its limit and what it has left" {
+  var office = Owner.new([900, 200, 900, 900])
+  expect office.handle(0, split(1000, [(2, 300), (1, 1000), (0, 1000), (3, 1000)])) == :granted
+  expect office.record(0) is some(:holding(shares))
+    and shares.into_list() == [(2, 300), (1, 200), (0, 500), (3, 0)]
+  expect office.left == [400, 0, 600, 900]
+}
+
+test "shares that fall a cent short take nothing" {
+  var office = Owner.new([900, 200])
+  expect office.handle(0, split(501, [(0, 300), (1, 501)])) == :refused
+  expect office.record(0) == :refused(:shares_short(501, Map.of_pairs([(0, 300), (1, 200)])))
+  expect office.left == [900, 200]
+  expect office.handle(1, split(500, [(0, 300), (1, 500)])) == :granted
+}
+
+test "shares stay fixed when money comes back, and each returns to its own budget once" {
+  var office = Owner.new([1000, 1000])
+  request = split(600, [(0, 600), (1, 600)])
+  expect office.handle(0, money(800)) == :granted
+  expect office.handle(1, request) == :granted and office.left == [0, 600]
+  expect office.handle(0, :cancel) == :canceled
+  office.reboot()
+  expect office.handle(1, request) == :granted and office.left == [800, 600]
+  for _ in 0..2 {
+    expect office.handle(1, :cancel) == :canceled and office.left == [1000, 1000]
+  }
+}
+
+test "limits and budgets may add up to more than the largest amount" {
+  most = Int.max_value()
+  var office = Owner.new([most - 1, most, most])
+  expect office.handle(0, split(most, [(0, most), (1, most), (2, most)])) == :granted
+  expect office.left == [0, most - 1, most]
+}

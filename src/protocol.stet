@@ -17,8 +17,9 @@ pub type Bundle = Map<Item, Amount>
 
 // What a job asks of one node.
 pub type Need =
-  | all_of(Bundle)                  // money or materials: all of it, or nothing
-  | one_of(first: Item, end: Item)  // an appointment: the first that's free in `first..end`
+  | all_of(Bundle)                       // money or materials: all of it, or nothing
+  | split(cost: Amount, limits: Bundle)  // money from budgets that pay in turn, each up to a limit
+  | one_of(first: Item, end: Item)       // an appointment: the first that's free in `first..end`
 
 pub type Order = reserve(Need) | cancel
 
@@ -46,6 +47,8 @@ pub fn ByStep.at(self, step: Step) -> edit T {
 pub spec fn meets(bundle: Bundle, need: Need) -> Bool {
   match need {
     :all_of(wanted) => identical(bundle, wanted)
+    :split(cost, limits) => bundle.values().sum() == cost
+      and every item, share in bundle { limits.get(item) is some(limit) and share <= limit }
     :one_of(first, end) => bundle.size == 1
       and every item, amount in bundle { first <= item < end and amount == 1 }
   }

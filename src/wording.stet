@@ -3,7 +3,7 @@ import ./cluster { Node }
 import ./coordinator { Failure }
 import ./owner { Shortage }
 import ./plan { Money, Plan }
-import ./protocol { Amount, Bundle, Item, Step }
+import ./protocol { Amount, Bundle, Item, Need, Step }
 
 pub table node_name(node: Node) -> Str {
   :coordinator       => "coordinator"
@@ -14,8 +14,26 @@ pub table node_name(node: Node) -> Str {
 
 pub fn money(cents: Int) -> Text { Money.units(cents).text().with_commas() }
 
+pub fn request(given: Plan, step: Step, need: Need) -> Text {
+  match need {
+    :all_of(items) => "reserve {bundle(given, step, items)}"
+    :split(cost, limits) => {
+      budgets = limits.map((item, _) => given.budgets[item])
+      "reserve {money(cost)} from {budgets.join(", ")}"
+    }
+    :one_of(_, _) => "book an installer"
+  }
+}
+
+// Leaves out the budgets that pay nothing, but names the first if the job costs nothing.
 pub fn bundle(given: Plan, step: Step, items: Bundle) -> Text {
   if items.is_empty() { return "an empty order" }
+  if step is not :money { return listing(given, step, items) }
+  paid = items.filter((_, share) => share > 0)
+  if paid.is_empty() { supply(given, step, items.key_at(0), 0) } else { listing(given, step, paid) }
+}
+
+fn listing(given: Plan, step: Step, items: Bundle) -> Text {
   items.map((item, amount) => supply(given, step, item, amount)).join(", ")
 }
 
@@ -30,6 +48,9 @@ fn supply(given: Plan, step: Step, item: Item, amount: Amount) -> Text {
 pub fn shortage(given: Plan, step: Step, reason: Shortage) -> Text {
   match reason {
     :too_little(item, left) => "only {supply(given, step, item, left)} left"
+    :shares_short(cost, shares) =>
+      "only {money(shares.values().sum())} of {money(cost)} available: "
+        + listing(given, step, shares)
     :none_free => "no installer free on the job's days"
   }
 }
