@@ -73,6 +73,26 @@ jobs to undo, a backlog builds up and clears after the storm.
 A calendar lists the days that an installer is free. A job takes one whole day, the first that's
 free from `earliest` to `latest`.
 
+In place of `budget`, a job may give `funding`, a list of budgets in the order that they pay. Here
+the utility pays half, up to 1,500, and the county pays the rest:
+
+    "funding": [
+      { "budget": "Utility", "percent": 50, "up_to": 1500.00 },
+      { "budget": "County" }
+    ]
+
+An entry's **limit** is the least of the job's cost, its `up_to`, and its `percent` of the whole
+cost, rounded up to a cent. `up_to` is zero or more, `percent` is a whole number from 1 to 100, and
+both are optional. The list can't be empty, or name a budget twice.
+
+In the list's order, each budget's **share** is the least of what's still unpaid, its limit, and
+what it has left. If the shares meet the cost, all are reserved together, and they stay fixed even
+if money later comes back to an earlier budget. If not, the job is refused and nothing is taken. For
+a job that costs 4,200, the report might say either of these:
+
+    money      holds 1,500.00 from Utility, 2,700.00 from County
+    money      refused: only 3,900.00 of 4,200.00 available: 0.00 from Utility, 3,900.00 from County
+
 A plan is refused if two homes, two installers, two budgets or two materials in the stock are
 **alike**, even if one is unused. Names are alike if they differ only in case, in white space at
 either end, in the length or kind of a run of white space inside, or in whether an accented letter
@@ -80,7 +100,7 @@ is typed as one character or two.
 
 Any other difference makes two names, so these slips aren't caught: "Jose" and "José", "1 1 High St"
 and "11 High St", "Rd" and "Road", or a stray zero-width character. Names are printed as typed, and
-a job's budget, its materials and `--job` have to match exactly.
+a job's budgets, its materials and `--job` have to match exactly.
 
 ## How it works
 

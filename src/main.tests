@@ -4,6 +4,8 @@ import server/scenarios { CommandResult, run_command, start_command }
 const winter: [u8] = embed "../examples/winter.json"
 const calm_report: [u8] = embed "../test/winter-calm.out"
 const birch_history: [u8] = embed "../test/winter-birch.out"
+const shared_report: [u8] = embed "../test/shared-calm.out"
+const shared_history: [u8] = embed "../test/shared-crashes.out"
 
 // The largest amount of money that a plan can hold.
 const fortune = `{"budgets": {"All": 92233720368547758.07}, "stock": {}, `
@@ -358,6 +360,138 @@ test "a run with no crash isn't paced" with scenarios {
         46 messages sent, 10 lost, 6 repeated. 0 crashes.
 
         """,
+    }
+  })
+}
+
+// A job with this `funding`, on days of February.
+fn funded(home: Str, cost: Str, funding: Str, rolls: Int = 10, days: (Int, Int) = (1, 5)) -> Text {
+  """
+    \{"home": "{home}", "funding": [{funding}], "cost": {cost}, "materials": \{"loft roll": {rolls}},
+    "earliest": "2027-02-{days.0.zero_pad(2)}", "latest": "2027-02-{days.1.zero_pad(2)}"}
+    """
+}
+
+const six_days = `"Ana": ["2027-02-01", "2027-02-03", "2027-02-05"], `
+  + `"Ben": ["2027-02-01", "2027-02-02", "2027-02-04"]`
+
+// Eight homes that use up three budgets.
+fn run_street(options: Str) -> CommandResult {
+  funding = `{"budget": "Utility", "percent": 50, "up_to": 1500.00}, `
+    + `{"budget": "Winter fund", "up_to": 2000.00}, {"budget": "County"}`
+  jobs = [
+    funded("12 Alder Road", "4200.00", funding),
+    funded("3 Birch Lane", "2400.00", funding),
+    funded("21 Elm Street", "5000.00", funding, days: (15, 19)),
+    job("48 Cedar Close", "2000.00", last_day: 5),
+    funded("7 Dale View", "7400.01", funding),
+    funded("9 Fern Court", "7400.00", funding),
+    funded("2 Gorse Way", "500.00", `{"budget": "Utility"}`),
+    job("5 Hazel Row", "500.00", last_day: 5),
+  ]
+  budgets = `"County": 7000.00, "Winter fund": 5000.00, "Utility": 4000.00`
+  run_plan(jobs, budgets, `"loft roll": 60`, six_days, options)
+}
+
+test "several budgets pay for a home, down to their last cent" with scenarios {
+  with_tool(() => {
+    expect run_street("--calm") == CommandResult { stdout: shared_report.utf8_lossy() }
+  })
+}
+
+test "an odd cent, a free job, shares of zero and limits that fall short" with scenarios {
+  with_tool(() => {
+    halves = `{"budget": "Utility", "percent": 50}, {"budget": "County", "percent": 50}`
+    zeros = `{"budget": "Parish"}, {"budget": "Utility", "up_to": 0.00}, `
+      + `{"budget": "County", "percent": 100, "up_to": 9000.00}`
+    short = `{"budget": "County", "percent": 60}, {"budget": "Utility", "up_to": 1000.00}`
+    ample = `{"budget": "County", "up_to": 250.00}, {"budget": "Utility", "percent": 80}`
+    jobs = [
+      funded("1 High St", "100.01", halves),
+      funded("2 High St", "0.00", `{"budget": "Parish"}, {"budget": "County"}`),
+      funded("3 High St", "3000.00", zeros),
+      funded("4 High St", "4000.00", short),
+      funded("5 High St", "1000.00", ample),
+    ]
+    budgets = `"Utility": 10000.00, "County": 10000.00, "Parish": 0.00`
+    expect run_plan(jobs, budgets, `"loft roll": 60`, six_days) == CommandResult {
+      stdout: """
+        1 High St: booked
+          money      holds 50.01 from Utility, 50.00 from County
+          materials  holds 10 loft roll
+          installer  holds Ana on 2027-02-01
+        2 High St: booked
+          money      holds 0.00 from Parish
+          materials  holds 10 loft roll
+          installer  holds Ben on 2027-02-01
+        3 High St: booked
+          money      holds 3,000.00 from County
+          materials  holds 10 loft roll
+          installer  holds Ben on 2027-02-02
+        4 High St: undone, because the grant office refused
+          money      refused: only 3,400.00 of 4,000.00 available: 2,400.00 from County, 1,000.00 from Utility
+          materials  not asked for
+          installer  not asked for
+        5 High St: booked
+          money      holds 250.00 from County, 750.00 from Utility
+          materials  holds 10 loft roll
+          installer  holds Ana on 2027-02-03
+
+        Budget             Supplied      Held      Left
+        Utility           10,000.00    800.01  9,199.99
+        County            10,000.00  3,300.00  6,700.00
+        Parish                 0.00      0.00      0.00
+
+        Material           Supplied      Held      Left
+        loft roll                60        40        20
+
+        Installer's days   Supplied      Held      Left
+        Ana                       3         2         1
+        Ben                       3         2         1
+
+        Settled after 4.219s, with 4 jobs booked and 1 undone.
+        26 messages sent, 0 lost, 0 repeated. 0 crashes.
+
+        """,
+    }
+  })
+}
+
+const utility_first = `{"budget": "Utility", "up_to": 1500.00}, {"budget": "County"}`
+
+// Runs a job that's undone for want of an installer, and then `second`.
+fn run_pair(second: Text, options: Str = "--calm") -> CommandResult {
+  run_plan(
+    [funded("21 Elm Street", "3000.00", utility_first, days: (15, 19)), second],
+    `"County": 9000.00, "Utility": 2000.00`,
+    `"loft roll": 20`,
+    `"Ana": ["2027-02-01", "2027-02-03"]`,
+    options,
+  )
+}
+
+test "shares stay fixed through crashes, though money comes back to the first budget"
+    with scenarios {
+  with_tool(() => {
+    birch = funded("3 Birch Lane", "4000.00", utility_first)
+    expect run_pair(birch, "--seed 1108 --gap 0s --crash 10 --messages")
+      == CommandResult { stdout: shared_history.utf8_lossy() }
+  })
+}
+
+test "funding that names a budget twice, or comes with a budget, is refused" with scenarios {
+  with_tool(() => {
+    twice = utility_first + `, {"budget": "Utility", "up_to": 500.00}`
+    expect run_pair(funded("3 Birch Lane", "4000.00", twice)) == CommandResult {
+      exit_code: 1,
+      stderr: "retrofit: plan.json: 3 Birch Lane: the funding names Utility twice\n",
+    }
+
+    both = funded("3 Birch Lane", "4000.00", utility_first)
+      .replace(`"cost"`, `"budget": "County", "cost"`)
+    expect run_pair(both) == CommandResult {
+      exit_code: 1,
+      stderr: "retrofit: plan.json: jobs[1]: must have either `budget` or `funding`, and not both\n",
     }
   })
 }

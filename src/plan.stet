@@ -33,12 +33,30 @@ data PlanFile is Json {
 
 data Job {
   home: Name,
-  budget: Name,
+  budget: Name?,
+  funding: Funding?,
   cost: Funds,
   materials: Map<Name, Amount>,
   earliest: time.Date,
   latest: time.Date,
-} where earliest <= latest, "`earliest` is after `latest`"
+}
+  where earliest <= latest, "`earliest` is after `latest`",
+    (budget is none) != (funding is none), "must have either `budget` or `funding`, and not both"
+
+type Funding = List<Source> where not it.is_empty(), "must list at least one budget"
+type Percent = Int where 1 <= it <= 100
+
+data Source { budget: Name, percent: Percent?, up_to: Funds? }
+
+// A null is refused, since a limit that went missing would let a budget pay too much.
+Job is Json { null_is_none = false }
+Source is Json { null_is_none = false }
+
+// The most that this budget may pay toward a job, in cents.
+fn Source.limit(self, cost: Amount) -> Amount {
+  part = cost.mul_div(@percent else 100, 100, :ceiling) else never
+  if @up_to is some(cap) { min(part, cap.units) } else { part }
+}
 
 pub data Appointment { date: time.Date, installer: Text }
 
@@ -221,8 +239,7 @@ fn Catalog.needs_of(self, job: Job) -> ByStep<Need> {
       }
   }
 
-  budget = @budgets.get(job.budget)
-    else fail Mistake { message: "{job.home}: there's no budget named {job.budget}" }
+  money = @money_for(job)
 
   var materials: Bundle = Map()
   for name, amount in job.materials {
@@ -232,11 +249,33 @@ fn Catalog.needs_of(self, job: Job) -> ByStep<Need> {
   }
 
   ByStep {
-    money: :all_of(Map.of_pairs([(budget, Amount(job.cost.units))])),
+    money,
     materials: :all_of(materials),
     installer: :one_of(
       @appointments.partition_point(each => each.date < job.earliest),
       @appointments.partition_point(each => each.date <= job.latest),
     ),
   }
+}
+
+fn Catalog.money_for(self, job: Job) -> Need {
+  cost = Amount(job.cost.units)
+  if job.budget is some(name) { return :all_of(Map.of_pairs([(@budget(job, name), cost)])) }
+
+  funding = job.funding else never
+  var limits: Bundle = Map()
+  for source in funding {
+    item = @budget(job, source.budget)
+    if limits.has(item) {
+      fail Mistake { message: "{job.home}: the funding names {source.budget} twice" }
+    }
+
+    limits[item] = source.limit(cost)
+  }
+
+  :split(cost, limits)
+}
+
+fn Catalog.budget(self, job: Job, name: Name) -> Item {
+  @budgets.get(name) else fail Mistake { message: "{job.home}: there's no budget named {name}" }
 }
