@@ -6,24 +6,44 @@ import ./report
 import ./simulation { Settings }
 
 // None of these is in alphabetical order.
-const budget_names = ["Town", "County"]
+const budget_names = ["Town", "County", "Parish"]
 const material_names = ["wool", "tape"]
 const installer_names = ["Mia", "Zoe", "Ana"]
 
 // The numbers are small, so that jobs often compete, tie and take the last of something.
 type Supply = Int where 0 <= it <= 9
 type Demand = Int where 0 <= it <= 4
-type Budget = Int where 0 <= it < 2
+type Budget = Int where 0 <= it < 3
+type Percent = Int where 1 <= it <= 100
 type Day = Int where 0 <= it < 3
 type Jobs = List<Job> where it.size <= 8
 
-data Job { budget: Budget, cents: Demand, materials: [Demand?; 2], days: (Day, Day) }
+data Job { payer: Payer, cents: Demand, materials: [Demand?; 2], days: (Day, Day) }
+data Source { budget: Budget, percent: Percent?, up_to: Demand? }
+type Payer = plain(Budget) | funding([Source; 3])
+
+// A budget that's drawn again is left out, so a list has from one to three.
+fn Job.sources(self) -> List<Source> {
+  match @payer {
+    :plain(budget) => [Source { budget, percent: none, up_to: none }]
+    :funding(drawn) => {
+      var seen = Set<Int>()
+      drawn.filter(source => seen.add(source.budget))
+    }
+  }
+}
+
+fn Job.limit(self, source: Source) -> Int {
+  var limit = 0
+  while 100 * limit < @cents * (source.percent else 100) { limit += 1 }
+  min(limit, source.up_to else @cents)
+}
 
 fn Job.first_day(self) -> Day { min(@days.0, @days.1) }
 fn Job.last_day(self) -> Day { max(@days.0, @days.1) }
 
 // `is_taken` is by installer, and then by day.
-data Books { cents: [Supply; 2], stock: [Supply; 2], is_taken: [[Bool; 3]; 3] }
+data Books { cents: [Supply; 3], stock: [Supply; 2], is_taken: [[Bool; 3]; 3] }
 
 fn date(day: Int) -> Text { ["2027-12-31", "2028-01-01", "2028-02-29"][day] }
 
@@ -36,6 +56,17 @@ fn object(names: [Str], value: fn(Int) -> Text?) -> Text {
   "\{" + fields.join(", ") + "}"
 }
 
+fn Job.payer_json(self) -> Text {
+  if @payer is :plain(budget) { return "\"budget\": \"{budget_names[budget]}\"" }
+  entries = @sources().map(source => object(["budget", "percent", "up_to"], field => match field {
+    0 => "\"{budget_names[source.budget]}\""
+    1 => source.percent.map(percent => "{percent}")
+    else => source.up_to.map(cents => "0.0{cents}")
+  }))
+
+  "\"funding\": [{entries.join(", ")}]"
+}
+
 fn plan_json(books: Books, jobs: [Job]) -> Text {
   calendars = object(installer_names, installer => {
     days = [2, 0, 1].filter(day => not books.is_taken[installer][day])
@@ -46,7 +77,7 @@ fn plan_json(books: Books, jobs: [Job]) -> Text {
   for at, job in jobs {
     materials = object(material_names, material => job.materials[material].map(n => "{n}"))
     entries.push("""
-      \{"home": "Home {at}", "budget": "{budget_names[job.budget]}", "cost": 0.0{job.cents},
+      \{"home": "Home {at}", {job.payer_json()}, "cost": 0.0{job.cents},
       "materials": {materials},
       "earliest": "{date(job.first_day())}", "latest": "{date(job.last_day())}"}
       """)
@@ -67,7 +98,42 @@ fn reported(books: Books, jobs: [Job], settings: Settings) -> List<Text> {
     .map(line => line.words().list().join(" "))
 }
 
-fn Job.money(self) -> Text { "0.0{@cents} from {budget_names[@budget]}" }
+data Share { budget: Budget, cents: Int }
+
+fn listed(shares: [Share]) -> Text {
+  shares.map(share => "0.0{share.cents} from {budget_names[share.budget]}").join(", ")
+}
+
+fn Job.money(self, shares: [Share]) -> Text {
+  listed(if @cents == 0 { copy shares[..1] } else { shares.filter(share => share.cents > 0) })
+}
+
+// Pays a cent at a time, from the first budget that may still pay one.
+fn Books.shares(self, job: Job) -> List<Share> {
+  sources = job.sources()
+  var shares = sources.map(source => Share { budget: source.budget, cents: 0 })
+  for _ in 0..job.cents {
+    for at, source in sources {
+      if shares[at].cents == job.limit(source) or shares[at].cents == @cents[source.budget] {
+        continue
+      }
+
+      shares[at].cents += 1
+      break
+    }
+  }
+
+  shares
+}
+
+// What a line of the report says that each of the job's budgets pays.
+fn Job.shares_in(self, line: Str) -> List<Share> {
+  @sources().map(source => {
+    name = budget_names[source.budget]
+    cents = [1, 2, 3, 4].first_where(n => line.contains(" 0.0{n} from {name}")) else 0
+    Share { budget: source.budget, cents }
+  })
+}
 
 fn Job.order(self) -> Text {
   parts = [0, 1].filter_map(at => @materials[at].map(n => "{n} {material_names[at]}"))
@@ -76,10 +142,10 @@ fn Job.order(self) -> Text {
 
 type Slot { installer: Int, day: Int }
 
-fn Job.booked(self, slot: Slot) -> List<Text> {
+fn Job.booked(self, shares: [Share], slot: Slot) -> List<Text> {
   [
     "booked",
-    "money holds {@money()}",
+    "money holds {@money(shares)}",
     "materials holds {@order()}",
     "installer holds {installer_names[slot.installer]} on {date(slot.day)}",
   ]
@@ -97,18 +163,24 @@ fn Books.free_slots(self, job: Job) -> List<Slot> {
   slots
 }
 
-fn Books.charge(edit self, job: Job, slot: Slot) {
-  @cents[job.budget] -= job.cents
+fn Books.charge(edit self, job: Job, shares: [Share], slot: Slot) {
+  for share in shares { @cents[share.budget] -= share.cents }
   for at in 0..2 { @stock[at] -= job.materials[at] else 0 }
   @is_taken[slot.installer][slot.day] = true
 }
 
 // What becomes of a job that has the nodes to itself, on a calm network.
 fn Books.decide(edit self, job: Job) -> List<Text> {
-  if job.cents > @cents[job.budget] {
+  shares = @shares(job)
+  found = shares.sum(share => share.cents)
+  if found < job.cents {
     return [
       "undone, because the grant office refused",
-      "money refused: only 0.0{@cents[job.budget]} from {budget_names[job.budget]} left",
+      match job.payer {
+        :plain(budget) => "money refused: only 0.0{@cents[budget]} from {budget_names[budget]} left"
+        :funding(_) =>
+          "money refused: only 0.0{found} of 0.0{job.cents} available: {listed(shares)}"
+      },
       "materials not asked for",
       "installer not asked for",
     ]
@@ -117,7 +189,7 @@ fn Books.decide(edit self, job: Job) -> List<Text> {
   if [0, 1].find_where(at => (job.materials[at] else 0) > @stock[at]) is some(short) {
     return [
       "undone, because the depot refused",
-      "money released {job.money()}",
+      "money released {job.money(shares)}",
       "materials refused: only {@stock[short]} {material_names[short]} left",
       "installer not asked for",
     ]
@@ -126,13 +198,13 @@ fn Books.decide(edit self, job: Job) -> List<Text> {
   slots = @free_slots(job)
   slot = slots.first() else return [
     "undone, because the scheduler refused",
-    "money released {job.money()}",
+    "money released {job.money(shares)}",
     "materials released {job.order()}",
     "installer refused: no installer free on the job's days",
   ]
 
-  @charge(job, slot)
-  job.booked(slot)
+  @charge(job, shares, slot)
+  job.booked(shares, slot)
 }
 
 // A job's four lines in the report, without its home.
@@ -142,9 +214,12 @@ fn entry(lines: [Text], job: Int) -> List<Text> {
 }
 
 fn expect_balances(lines: [Text], supplied: Books, left: Books) {
-  for at in 0..2 {
+  for at in 0..3 {
     (cents, spare_cents) = (supplied.cents[at], left.cents[at])
     expect lines.has("{budget_names[at]} 0.0{cents} 0.0{cents - spare_cents} 0.0{spare_cents}")
+  }
+
+  for at in 0..2 {
     (units, spare_units) = (supplied.stock[at], left.stock[at])
     expect lines.has("{material_names[at]} {units} {units - spare_units} {spare_units}")
   }
@@ -183,11 +258,16 @@ test "in a storm, a home gets all that it asked for, or costs the program nothin
       continue
     }
 
-    slots = left.free_slots(job).filter(slot => said == job.booked(slot))
+    shares = job.shares_in(said[1])
+    slots = left.free_slots(job).filter(slot => said == job.booked(shares, slot))
     expect slots.size == 1
-    expect job.cents <= left.cents[job.budget]
+    expect shares.sum(share => share.cents) == job.cents
+    for place, source in job.sources() {
+      expect shares[place].cents <= min(job.limit(source), left.cents[source.budget])
+    }
+
     expect [0, 1].all(material => (job.materials[material] else 0) <= left.stock[material])
-    left.charge(job, slots[0])
+    left.charge(job, shares, slots[0])
     booked += 1
   }
 
