@@ -9,11 +9,12 @@ the nodes crash and restart.
 
 `stet build` makes the program, tmp/main.
 
-    tmp/main examples/winter.json             # what each job holds in the end, and what's left
-    tmp/main examples/winter.json --calm      # the same with no faults
-    tmp/main examples/winter.json --history   # every decision and crash, in order
-    tmp/main examples/winter.json --messages  # and every message too
-    tmp/main --help                           # the options that set the faults
+    tmp/main examples/winter.json              # what each job holds in the end, and what's left
+    tmp/main examples/winter.json --calm       # the same with no faults
+    tmp/main examples/winter.json --history    # every decision and crash, in order
+    tmp/main examples/winter.json --messages   # and every message too
+    tmp/main examples/winter.json --statement  # the homes that each budget pays for, as CSV
+    tmp/main --help                            # the options that set the faults
 
 The same options always give the same run, and `--seed` picks another. `--job` follows one home.
 Here a cancellation overtakes its request, and the depot crashes between the two:
@@ -40,8 +41,21 @@ Here a cancellation overtakes its request, and the depot crashes between the two
       materials  canceled before any request arrived
       installer  not asked for
 
-It exits with 0 after a run, even if jobs were undone, 1 for a mistake in the plan, 2 for a wrong
-option or a file that can't be read, and 3 if output was lost.
+`--statement` does the same run, and prints CSV for the funders in place of the report. It has a row
+for each share above zero that a booked job holds, in the plan's order of budgets and then of jobs.
+It can't be used with `--history`, `--messages` or `--job`.
+
+    $ tmp/main examples/winter.json --calm --statement
+    budget,home,amount,installer,date
+    County,12 Alder Road,4200.00,Ana,2027-02-01
+    County,9 Fern Court,1850.00,Ben,2027-02-10
+    Winter fund,3 Birch Lane,2750.50,Ana,2027-02-03
+
+Names are written as typed, so a spreadsheet may take one that starts with `=`, `+`, `-` or `@` for
+a formula.
+
+The program exits with 0 after a run, even if jobs were undone, 1 for a mistake in the plan, 2
+for a wrong option or a file that can't be read, and 3 if output was lost.
 
 With the default options, 10,000 jobs take under a second, and 50,000 about ten seconds, since each
 restart reads all that its node saved.

@@ -9,6 +9,7 @@ import ./plan { Plan }
 import ./protocol { JobId }
 import ./report
 import ./simulation { Run, Settings }
+import ./statement
 
 type Span = Duration where it >= 0s, "can't be negative"
 
@@ -19,6 +20,7 @@ data Options {
   history: Bool,         // show each decision and crash before the report
   messages: Bool,        // show the history with every message too
   job: Text?,            // show only this home's history and outcome
+  statement: Bool,       // print each budget's homes as CSV, in place of the report
   seed: Int = 1,         // picks the faults; the same seed repeats a run
   calm: Bool,            // run with no faults, whatever the other options say
   loss: Percent = 10,    // the share of messages that are lost
@@ -31,6 +33,8 @@ data Options {
   gap: Span = 1s,        // the time from one job's start to the next's
   tries: Tries = 4,      // how often a request is sent before its job is undone
 }
+  where not (statement and (history or messages or job is not none)),
+    "--statement can't be used with --history, --messages or --job"
 
 Options is cli.Cli {
   plan as "PLAN"
@@ -49,6 +53,8 @@ fn Options.settings(self) -> Settings {
 }
 
 fn output(options: Options, given: Plan, run: Run, job: JobId?) -> Text {
+  if options.statement { return statement.render(given, run.cluster) }
+
   ending = if job is some(id) {
     report.one_job(given, run.cluster, id)
   } else {

@@ -4,6 +4,7 @@ import ./network { Faults }
 import ./plan
 import ./report
 import ./simulation { Settings }
+import ./statement
 
 // None of these is in alphabetical order.
 const budget_names = ["Town", "County", "Parish"]
@@ -90,12 +91,12 @@ fn plan_json(books: Books, jobs: [Job]) -> Text {
     """
 }
 
-// The report's lines, with single spaces between their words.
-fn reported(books: Books, jobs: [Job], settings: Settings) -> List<Text> {
+// The report's lines, with single spaces between their words, and the statement.
+fn reported(books: Books, jobs: [Job], settings: Settings) -> (List<Text>, Text) {
   given = plan.parse(plan_json(books, jobs))
-  report.whole(given, simulation.run(given, settings))
-    .lines()
-    .map(line => line.words().list().join(" "))
+  run = simulation.run(given, settings)
+  lines = report.whole(given, run).lines().map(line => line.words().list().join(" "))
+  (lines, statement.render(given, run.cluster))
 }
 
 data Share { budget: Budget, cents: Int }
@@ -231,15 +232,35 @@ fn expect_balances(lines: [Text], supplied: Books, left: Books) {
   }
 }
 
+// The statement that staff would draw up from the report.
+fn statement_for(lines: [Text], jobs: [Job]) -> Text {
+  var text = "budget,home,amount,installer,date\n"
+  for budget, name in budget_names {
+    for at, job in jobs {
+      said = entry(lines, at)
+      if said[0] != "booked" { continue }
+      visit = said[3].trim_prefix("installer holds ").replace(" on ", ",")
+      for share in job.shares_in(said[1]) {
+        if share.budget == budget and share.cents > 0 {
+          text.add("{name},Home {at},0.0{share.cents},{visit}\n")
+        }
+      }
+    }
+  }
+
+  text
+}
+
 test "on a calm network, the report agrees with deciding each job in turn" (
   supplied: Books,
   jobs: Jobs,
   seed: Int,
 ) {
-  lines = reported(supplied, jobs, Settings { seed, gap: 1s, tries: 1 })
+  (lines, csv) = reported(supplied, jobs, Settings { seed, gap: 1s, tries: 1 })
   var left = supplied
   for at, job in jobs { expect entry(lines, at) == left.decide(job) }
   expect_balances(lines, supplied, left)
+  expect csv == statement_for(lines, jobs)
 }
 
 test "in a storm, a home gets all that it asked for, or costs the program nothing" (
@@ -249,7 +270,7 @@ test "in a storm, a home gets all that it asked for, or costs the program nothin
 ) {
   faults = Faults { loss: 15, repeat: 30, late: 20, delay: 10s }
   settings = Settings { seed, faults, crash: 5, downtime: 1s, gap: each(0s, 1s), tries: 2 }
-  lines = reported(supplied, jobs, settings)
+  (lines, csv) = reported(supplied, jobs, settings)
   var left = supplied, booked = 0
   for at, job in jobs {
     said = entry(lines, at)
@@ -272,5 +293,6 @@ test "in a storm, a home gets all that it asked for, or costs the program nothin
   }
 
   expect_balances(lines, supplied, left)
+  expect csv == statement_for(lines, jobs)
   expect lines[lines.size - 2].ends_with("booked and {jobs.size - booked} undone.")
 }
