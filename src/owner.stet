@@ -4,7 +4,7 @@ import ./protocol { Amount, Answer, Bundle, Item, JobId, Need, Order, meets }
 
 pub type Shortage =
   | too_little(item: Item, left: Amount)
-  | shares_short(cost: Amount, shares: Bundle)
+  | shares_short(cost: Amount, shares: Box<Bundle>)  // Unboxed, it would make every event larger.
   | none_free
 
 // What a node has saved about a job. A record is never deleted, since a request may still be on its
@@ -175,7 +175,7 @@ fn choose(left: [Amount], need: Need) -> Bundle fails Shortage {
     }
     :split(cost, limits) => {
       shares = share_out(left, cost, limits)
-      if shares.values().sum() < cost { fail Shortage.shares_short(cost, shares) }
+      if shares.values().sum() < cost { fail Shortage.shares_short(cost, Box.of(shares)) }
       shares
     }
     :one_of(first, end) => {

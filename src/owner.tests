@@ -79,7 +79,7 @@ test "a budget agrees with a simple model" (moves: List<Move>) {
 }
 
 fn split(cost: Amount, limits: List<(Item, Amount)>) -> Order {
-  :reserve(:split(cost, Map.of_pairs(limits)))
+  :reserve(:split(cost, Frozen.of(Map.of_pairs(limits))))
 }
 
 test "each budget in turn pays the least of what's unpaid, its limit and what it has left" {
@@ -93,7 +93,8 @@ test "each budget in turn pays the least of what's unpaid, its limit and what it
 test "shares that fall a cent short take nothing" {
   var office = Owner.new([900, 200])
   expect office.handle(0, split(501, [(0, 300), (1, 501)])) == :refused
-  expect office.record(0) == :refused(:shares_short(501, Map.of_pairs([(0, 300), (1, 200)])))
+  expect office.record(0) is some(:refused(:shares_short(501, shares)))
+    and shares.into_list() == [(0, 300), (1, 200)]
   expect office.left == [900, 200]
   expect office.handle(1, split(500, [(0, 300), (1, 500)])) == :granted
 }

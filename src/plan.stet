@@ -273,7 +273,7 @@ fn Catalog.money_for(self, job: Job) -> Need {
     limits[item] = source.limit(cost)
   }
 
-  :split(cost, limits)
+  :split(cost, Frozen.of(limits))
 }
 
 fn Catalog.budget(self, job: Job, name: Name) -> Item {

@@ -15,11 +15,11 @@ pub type Amount = Int where it >= 0
 
 pub type Bundle = Map<Item, Amount>
 
-// What a job asks of one node.
+// What a job asks of one node. Every retry is kept with its Need, so they share one list of limits.
 pub type Need =
-  | all_of(Bundle)                       // money or materials: all of it, or nothing
-  | split(cost: Amount, limits: Bundle)  // money from budgets that pay in turn, each up to a limit
-  | one_of(first: Item, end: Item)       // an appointment: the first that's free in `first..end`
+  | all_of(Bundle)                               // money or materials: all of it, or nothing
+  | split(cost: Amount, limits: Frozen<Bundle>)  // money from budgets that pay in turn
+  | one_of(first: Item, end: Item)               // the first free appointment in `first..end`
 
 pub type Order = reserve(Need) | cancel
 

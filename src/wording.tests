@@ -4,7 +4,7 @@ const winter: [u8] = embed "../examples/winter.json"
 fn shares(fund: Amount, county: Amount) -> Bundle { Map.of_pairs([(1, fund), (0, county)]) }
 
 test "a request names every budget, and no limit" {
-  expect request(plan.parse(winter), :money, :split(420_000, shares(0, 150_000)))
+  expect request(plan.parse(winter), :money, :split(420_000, Frozen.of(shares(0, 150_000))))
     == "reserve 4,200.00 from Winter fund, County"
 }
 
@@ -17,6 +17,6 @@ test "only the shares above zero are named, or the first budget if there are non
 }
 
 test "a refusal gives every share" {
-  expect shortage(plan.parse(winter), :money, :shares_short(420_000, shares(0, 390_000)))
+  expect shortage(plan.parse(winter), :money, :shares_short(420_000, Box.of(shares(0, 390_000))))
     == "only 3,900.00 of 4,200.00 available: 0.00 from Winter fund, 3,900.00 from County"
 }
