@@ -135,6 +135,13 @@ pub fn Owner.handle(edit self, job: JobId, order: Order) -> Answer {
     }
   }
 
+  // Each supply gets back just what it gave toward the job, and nothing if that's back already.
+  claim if order is :cancel {
+    every item in 0..@left.size {
+      @left[item] - (old @left)[item] == if before is some(record) { held(record, item) } else { 0 }
+    }
+  }
+
   claim @disk.supplied == old @disk.supplied
   claim every other: JobId {
     other == job or identical(@record(other), (old self).record(other))
@@ -190,8 +197,26 @@ fn choose(left: [Amount], need: Need) -> Bundle fails Shortage {
 
 // Gives every budget a share, even of zero. Together they may fall short of the cost.
 fn share_out(left: [Amount], cost: Amount, limits: Bundle) -> Bundle {
+  claim are_paid_in_turn(result, left, cost, limits)
+  claim result.values().sum() == min(cost, available(left, limits))
+  claim every item, share in result {
+    limits.get(item) is some(limit) and share <= limit and item < left.size and share <= left[item]
+  }
+
   var shares: Bundle = Map(), unpaid = cost
   for item, limit in limits {
+    invariant shares.size + _rest.size() == limits.size
+    invariant shares.keys() == limits.keys()[..shares.size]
+    invariant unpaid == cost - shares.values().sum()
+    invariant shares.values().sum() == min(
+      cost,
+      limits.entry_list()[..shares.size].sum(each => most_from(left, each.key, each.value)),
+    )
+    invariant every at, entry in limits.entry_list()[..shares.size] {
+      shares.values()[at]
+        == min(cost - shares.values()[..at].sum(), most_from(left, entry.key, entry.value))
+    }
+
     share = min(unpaid, min(limit, left[item]))
     shares[item] = share
     unpaid -= share

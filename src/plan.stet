@@ -52,8 +52,18 @@ data Source { budget: Name, percent: Percent?, up_to: Funds? }
 Job is Json { null_is_none = false }
 Source is Json { null_is_none = false }
 
+// The least of the cost, `up_to`, and `percent` of the cost rounded up to a cent.
+spec fn exact_limit(source: Source, cost: Int) -> Int {
+  cap = if source.up_to is some(funds) { funds.units } else { cost }
+  part = if source.percent is some(percent) { (cost * percent + 99) / 100 } else { cost }
+  min(cost, min(cap, part))
+}
+
 // The most that this budget may pay toward a job, in cents.
 fn Source.limit(self, cost: Amount) -> Amount {
+  claim result == exact_limit(self, cost)
+  claim never panics
+
   part = cost.mul_div(@percent else 100, 100, :ceiling) else never
   if @up_to is some(cap) { min(part, cap.units) } else { part }
 }
@@ -239,6 +249,8 @@ fn Catalog.needs_of(self, job: Job) -> ByStep<Need> {
       }
   }
 
+  claim if succeeds { is_funded_as_listed(result.money, job, @budgets) }
+
   money = @money_for(job)
 
   var materials: Bundle = Map()
@@ -258,13 +270,34 @@ fn Catalog.needs_of(self, job: Job) -> ByStep<Need> {
   }
 }
 
+// Whether a job with `funding` asks for its whole cost, from just the budgets in its list, in that
+// order and with their limits.
+spec fn is_funded_as_listed(need: Need, job: Job, budgets: Map<Text, Item>) -> Bool {
+  funding = job.funding else return true
+  need is :split(cost, limits)
+    and cost == job.cost.units
+    and limits.size == funding.size
+    and every at, source in funding {
+      budgets.get(source.budget) == limits.keys()[at]
+        and limits.values()[at] == exact_limit(source, cost)
+    }
+}
+
 fn Catalog.money_for(self, job: Job) -> Need {
+  claim if succeeds { is_funded_as_listed(result, job, @budgets) }
+
   cost = Amount(job.cost.units)
   if job.budget is some(name) { return :all_of(Map.of_pairs([(@budget(job, name), cost)])) }
 
   funding = job.funding else never
   var limits: Bundle = Map()
-  for source in funding {
+  for at, source in funding {
+    invariant limits.size == at
+    invariant every earlier in 0..at {
+      @budgets.get(funding[earlier].budget) == limits.keys()[earlier]
+        and limits.values()[earlier] == exact_limit(funding[earlier], cost)
+    }
+
     item = @budget(job, source.budget)
     if limits.has(item) {
       fail Mistake { message: "{job.home}: the funding names {source.budget} twice" }
