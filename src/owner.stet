@@ -33,7 +33,7 @@ pub type Owner { pub readonly disk: Disk, pub readonly left: List<Amount> }
     @left[item] + total_held(@disk.records, item) == @disk.supplied[item]
   }
 
-spec fn held(record: Record, item: Item) -> Int {
+pub spec fn held(record: Record, item: Item) -> Int {
   if record is :holding(bundle) { amount_in(bundle, item) } else { 0 }
 }
 
