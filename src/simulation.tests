@@ -149,6 +149,12 @@ fn stormy(seed: Int) -> Settings {
   }
 }
 
+test "jobs that compete for shared budgets pass the audit in a storm" (seed: Int) {
+  funding = `"funding": [{"budget": "Winter fund", "percent": 40}, {"budget": "County"}]`
+  given = plan.parse(winter.replace(`"budget": "County"`, funding))
+  audit(given, run(given, Settings { ..stormy(seed), gap: each(0s, 3s) }))
+}
+
 // The example's first job many times over, with supplies for them all.
 fn season(jobs: Size) -> Plan {
   example = plan.parse(winter)
