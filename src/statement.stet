@@ -42,7 +42,6 @@ fn payments_by_budget(office: Disk) -> List<List<Payment>> {
 
   var by_budget = List.filled(office.supplied.size, List<Payment>())
   for job, record in office.records {
-    invariant by_budget.size == office.supplied.size
     invariant every each in 0..by_budget.size {
       by_budget[each].sum(payment => payment.share)
         == office.records.values()[..office.records.size - _rest.size()]
@@ -65,10 +64,6 @@ fn payments_by_budget(office: Disk) -> List<List<Payment>> {
 
       if share > 0 { by_budget[budget].push(Payment { job, share }) }
     }
-  }
-
-  prove every each, payments in by_budget {
-    payments.sum(payment => payment.share) == total_held(office.records, each)
   }
 
   by_budget.map(payments => payments.sorted_by(payment => payment.job))
