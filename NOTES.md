@@ -1,7 +1,8 @@
 # Notes
 
 ## Open questions about the spec
-None.
+- **Should the statement guard against spreadsheet formulas?** Its format has names written as
+  typed. So a funder's spreadsheet may run a name that starts with `=`, `+`, `-` or `@`.
 
 ## What must always hold
 1. Once the network settles, every job holds its money, its materials and its appointment, or it
@@ -61,5 +62,5 @@ None.
 - A coordinator that restarts counts its tries from the start again. Waiting for a turn uses none.
 - The report counts a message as lost if the network dropped it, or it reached a node that was down.
   A repeated message counts once, if either copy or both did.
-- In the statement, a field is put in double quotes only if it has a comma or a double quote, and its
-  double quotes are doubled. Lines end with a line feed. With no rows, the header is printed alone.
+- The statement puts a field in double quotes only if it has a comma or a double quote, and doubles
+  its double quotes. Lines end with a line feed. With no rows, the header is printed alone.

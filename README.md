@@ -141,8 +141,13 @@ and src/owner.stet).
 - A cancellation that comes first is remembered through restarts, and the late request takes
   nothing. A restarted owner is rebuilt from what it saved.
 - Unless it was canceled first, a job's first request to a node is granted if what's left covers it,
-  and refused if not. A refusal of money or materials names something that's really short, and how
-  much is left. An appointment is the first free one of those that the job may take.
+  and refused if not. A refusal of materials, or of money from a plain `budget`, names something
+  that's really short, and how much is left. An appointment is the first free one of those that the
+  job may take.
+- For a job with `funding`, "covers" means that its budgets, within their limits, have enough
+  between them. Each share is the least of what's unpaid, its limit and what its budget has left, in
+  a refusal too. The shares that a job holds add up to exactly its cost, and never change. A
+  cancellation gives each budget back just its own share.
 - A job is only undone if the node that's blamed did refuse it, or a timer ran out whose count had
   reached `--tries`. That the count is the number of requests sent is only tested.
 - No job can be stuck. Each time that its timer runs out and the order and its answer both get
@@ -160,6 +165,14 @@ These are proved of the plan, once the JSON has been read (src/plan.stet).
   So nobody is booked twice for one day, unless they're listed under names that aren't alike.
 - The appointments are in order of date, and a job may take exactly those from its `earliest` to its
   `latest`.
+- A job with `funding` asks for its whole cost, with one limit for each entry, in the list's order.
+  Each limit is exact to the cent, however large the cost.
+
+This is proved of the statement's rows, before they're written out (src/statement.stet).
+
+- Each is a share above zero that its job holds from that budget, and a budget's rows add up to all
+  that jobs hold of it. That the report prints the same total as Held is only tested, and so are the
+  rows' order, installers, dates and quoting.
 
 The proofs are about calls that return, so they don't rule out a panic. They take a save to be all
 or nothing, and treat the coordinator's phases as saved as soon as they change.
@@ -176,11 +189,14 @@ or nothing, and treat the coordinator's phases as saved as soon as they change.
   during the storm: of 300 over seeds 1 to 20, and of 10,000 over seeds 1 to 5. Generated seasons
   check that a backlog clears too.
 - **The rest of reading the plan:** its names, costs and materials, which other plans are refused,
-  that installers who are free on the same day stay in the order listed, and that the appointments
-  and each job's days are handed to the nodes unchanged.
-- **The options, the history and the report.** src/model.tests takes generated plans from JSON to
-  report, and compares that with books of its own. Other tests audit the history.
+  that installers who are free on the same day stay in the order listed, that a budget's name leads
+  to its money, and that the appointments and each job's days and limits are handed to the nodes
+  unchanged.
+- **The options, the history, the report and the statement's text.** src/model.tests takes generated
+  plans from JSON to report and statement, and compares those with books of its own. Other tests
+  audit the history.
 - **10,000 jobs.** test/large.sh audits the history and the report of four runs. In two of them, the
   jobs have to finish during the storm, with thousands undone and hundreds of cancellations ahead of
   their requests. One of those two has crashes. In the third, with the default options, seven in ten
-  have to finish by then, and in the fourth a backlog clears afterward.
+  have to finish by then, and in the fourth a backlog clears afterward. test/funding.sh works out
+  every share again in three runs where jobs share three budgets, and checks the statement too.
