@@ -33,8 +33,6 @@ data Options {
   gap: Span = 1s,        // the time from one job's start to the next's
   tries: Tries = 4,      // how often a request is sent before its job is undone
 }
-  where not (statement and (history or messages or job is not none)),
-    "--statement can't be used with --history, --messages or --job"
 
 Options is cli.Cli {
   plan as "PLAN"
@@ -71,6 +69,11 @@ fn report_error(exit_code: u8, message: Str) -> u8 {
 
 fn main() -> u8 {
   options = cli.read<Options>("retrofit") catch e { return cli.report(e) }
+  if options.statement and (options.history or options.messages or options.job is not none) {
+    message: LogLine = "--statement can't be used with --history, --messages or --job"
+    return cli.report(cli.invalid("retrofit", message))
+  }
+
   source = io.read(options.plan.path()) catch e { return report_error(2, "{e}") }
   given = plan.parse(source) catch e { return report_error(1, "{options.plan}: {e.message}") }
   var job: JobId? = none
