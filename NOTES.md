@@ -17,8 +17,8 @@
 6. However often the coordinator crashes, it forgets no job. Once the faults stop, every job
    finishes.
 7. No plan that runs has two homes, or two installers, whose names are alike (see README.md).
-8. A job's shares add up to exactly its cost, to the cent, and none is above its limit, however large
-   the amounts. They're decided once, on the first request.
+8. A job's shares add up to exactly its cost, to the cent, and none is above its limit, however
+   large the amounts. They're decided once, on the first request.
 9. Each budget gets back exactly what it paid toward an undone job, once, and its rows in the
    statement add up to its Held in the report.
 
