@@ -1,8 +1,12 @@
 # Notes
 
 ## Open questions about the spec
-- **Should the statement guard against spreadsheet formulas?** Its format has names written as
-  typed. So a funder's spreadsheet may run a name that starts with `=`, `+`, `-` or `@`.
+- **Should a job be refused when only rounding leaves it short?** Say that a job costs 2,750.50, the
+  utility pays half in hundreds, and the county has 1,400.00 left. Rounded as the ticket says, the
+  shares come to 2,700.00, though the two budgets can cover the cost. A `round_to` on the last entry
+  can do the same. Refusing would break rule 4, and paying less would break rule 8. So the job gets
+  its money, and the utility's share isn't rounded: it's 1,375.25. A funder can therefore still see
+  an odd amount. To refuse such a job instead, the owner would have to change rule 4.
 
 ## What must always hold
 1. Once the network settles, every job holds its money, its materials and its appointment, or it
@@ -12,7 +16,8 @@
 3. A cancellation that arrives ahead of its request is remembered, even through a crash, and the
    late request takes nothing.
 4. Unless it was canceled first, a job gets its money just when what's left in its budgets, within
-   their limits, can cover it. Nor is stock oversold, or an installer booked twice for one day.
+   their limits, can cover it. `round_to` isn't a limit, and has no say in that. Nor is stock
+   oversold, or an installer booked twice for one day.
 5. A repeated message changes nothing, so no job is charged twice.
 6. However often the coordinator crashes, it forgets no job. Once the faults stop, every job
    finishes.
@@ -21,6 +26,9 @@
    large the amounts. They're decided once, on the first request.
 9. Each budget gets back exactly what it paid toward an undone job, once, and its rows in the
    statement add up to its Held in the report.
+10. Money that rounding leaves in a budget stays there for other homes, and an undone job gives back
+    just what it took.
+11. A plan with no `round_to` prints just what it did before there was rounding, as fast.
 
 ## Other rules
 - Jobs start in the plan's order, `--gap` apart, and overlap. Scarce supplies go to whichever
@@ -34,6 +42,10 @@
 - A `--gap` is refused if the last job would start after 30,000 years, near the end of the clock.
   Any run is refused, with exit code 2, if a message, timer or restart falls due after 36,000 years.
 - A job's shares are reserved together or not at all, and so are its materials.
+- A share is rounded down to a multiple of its `round_to`, unless the budgets after it couldn't then
+  pay the rest, within their limits. Such a share isn't rounded at all, even if it's below
+  `round_to`. Each entry is judged at its own turn, so the job's other shares may still be rounded.
+- Requests and refusals show no rounding.
 - For a job with `funding`, the history and the report give budgets in the list's order. A request
   names them all, and a refusal gives every share, even if the list has one entry. Elsewhere only
   shares above zero appear, or `0.00 from` the first budget if the job costs nothing.
@@ -64,3 +76,5 @@
   A repeated message counts once, if either copy or both did.
 - The statement puts a field in double quotes only if it has a comma or a double quote, and doubles
   its double quotes. Lines end with a line feed. With no rows, the header is printed alone.
+- The statement keeps names as typed, even one that a spreadsheet may take for a formula, since
+  funders match them with their own records.
