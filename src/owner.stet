@@ -1,6 +1,6 @@
 // The rules of a node that owns a step. The grant office, the depot and the scheduler all follow
 // them, each with its own supplies.
-import ./protocol { Amount, Answer, Bundle, Item, JobId, Need, Order, meets }
+import ./protocol { Amount, Answer, Bundle, Item, JobId, Need, Order, Payers, Terms, meets }
 
 pub type Shortage =
   | too_little(item: Item, left: Amount)
@@ -46,26 +46,40 @@ pub spec fn total_held(records: Map<JobId, Record>, item: Item) -> Int {
 spec fn covers(left: [Amount], need: Need) -> Bool {
   match need {
     :all_of(bundle) => every item, amount in bundle { item < left.size and amount <= left[item] }
-    :split(cost, limits) => cost <= available(left, limits)
+    :split(cost, payers) => cost <= available(left, payers)
     :one_of(first, end) => any item in first..end { item < left.size and left[item] > 0 }
   }
 }
 
 // The most that one budget can pay toward a job.
-spec fn most_from(left: [Amount], item: Item, limit: Amount) -> Int {
-  min(limit, left.get(item) else 0)
+spec fn most_from(left: [Amount], item: Item, terms: Terms) -> Int {
+  min(terms.limit, left.get(item) else 0)
 }
 
 // The most that a job's budgets can pay together, in whatever order.
-spec fn available(left: [Amount], limits: Bundle) -> Int {
-  limits.entry_list().sum(entry => most_from(left, entry.key, entry.value))
+spec fn available(left: [Amount], payers: Payers) -> Int { available_from(0, left, payers) }
+
+// The same, for just the budgets from position `first` on.
+spec fn available_from(first: Int, left: [Amount], payers: Payers) -> Int {
+  payers.entry_list()[first..].sum(entry => most_from(left, entry.key, entry.value))
 }
 
-// Whether each budget, in the order listed, pays all that it can of what's still unpaid.
-spec fn are_paid_in_turn(shares: Bundle, left: [Amount], cost: Amount, limits: Bundle) -> Bool {
-  shares.keys() == limits.keys() and every at, entry in limits.entry_list() {
-    shares.values()[at]
-      == min(cost - shares.values()[..at].sum(), most_from(left, entry.key, entry.value))
+// All that a budget can pay of what's unpaid, rounded down if the later ones can pay the rest.
+spec fn share_due(unpaid: Int, most: Int, terms: Terms, later: Int) -> Int {
+  unrounded = min(unpaid, most)
+  rounded = unrounded / terms.round_to * terms.round_to
+  if rounded + later >= unpaid { rounded } else { unrounded }
+}
+
+// Whether each budget, in the order listed, pays the share that's due from it.
+spec fn are_paid_in_turn(shares: Bundle, left: [Amount], cost: Amount, payers: Payers) -> Bool {
+  shares.keys() == payers.keys() and every at, entry in payers.entry_list() {
+    shares.values()[at] == share_due(
+      cost - shares.values()[..at].sum(),
+      most_from(left, entry.key, entry.value),
+      entry.value,
+      available_from(at + 1, left, payers),
+    )
   }
 }
 
@@ -73,7 +87,7 @@ spec fn are_paid_in_turn(shares: Bundle, left: [Amount], cost: Amount, limits: B
 spec fn is_first_choice(bundle: Bundle, left: [Amount], need: Need) -> Bool {
   match need {
     :all_of(_) => true
-    :split(cost, limits) => are_paid_in_turn(bundle, left, cost, limits)
+    :split(cost, payers) => are_paid_in_turn(bundle, left, cost, payers)
     :one_of(first, _) => every item, _ in bundle {
       every earlier in first..item { left.get(earlier) == 0 }
     }
@@ -85,9 +99,9 @@ spec fn explains(shortage: Shortage, left: [Amount], need: Need) -> Bool {
   match shortage {
     :too_little(item, amount) =>
       left.get(item) == amount and need is :all_of(bundle) and amount < amount_in(bundle, item)
-    :shares_short(cost, shares) => need is :split(asked, limits)
+    :shares_short(cost, shares) => need is :split(asked, payers)
       and cost == asked
-      and are_paid_in_turn(shares, left, cost, limits)
+      and are_paid_in_turn(shares, left, cost, payers)
       and shares.values().sum() < cost
     :none_free => need is :one_of(_, _)
   }
@@ -180,8 +194,8 @@ fn choose(left: [Amount], need: Need) -> Bundle fails Shortage {
 
       bundle
     }
-    :split(cost, limits) => {
-      shares = share_out(left, cost, limits)
+    :split(cost, payers) => {
+      shares = share_out(left, cost, payers)
       if shares.values().sum() < cost { fail Shortage.shares_short(cost, Box.of(shares)) }
       shares
     }
@@ -195,29 +209,29 @@ fn choose(left: [Amount], need: Need) -> Bundle fails Shortage {
   }
 }
 
-// Gives every budget a share, even of zero. Together they may fall short of the cost.
-fn share_out(left: [Amount], cost: Amount, limits: Bundle) -> Bundle {
-  claim are_paid_in_turn(result, left, cost, limits)
-  claim result.values().sum() == min(cost, available(left, limits))
+// Gives every budget a share, even of zero. Together they may fall short of the cost, but never
+// because of rounding.
+fn share_out(left: [Amount], cost: Amount, payers: Payers) -> Bundle {
+  claim are_paid_in_turn(result, left, cost, payers)
+  claim result.values().sum() == min(cost, available(left, payers))
   claim every item, share in result {
-    limits.get(item) is some(limit) and share <= limit and item < left.size and share <= left[item]
+    payers.get(item) is some(terms)
+      and share <= terms.limit
+      and item < left.size
+      and share <= left[item]
   }
 
-  var shares: Bundle = Map(), unpaid = cost
-  for item, limit in limits {
-    invariant shares.size + _rest.size() == limits.size
-    invariant shares.keys() == limits.keys()[..shares.size]
-    invariant unpaid == cost - shares.values().sum()
-    invariant shares.values().sum() == min(
-      cost,
-      limits.entry_list()[..shares.size].sum(each => most_from(left, each.key, each.value)),
-    )
-    invariant every at, entry in limits.entry_list()[..shares.size] {
-      shares.values()[at]
-        == min(cost - shares.values()[..at].sum(), most_from(left, entry.key, entry.value))
-    }
+  // The most that the budgets whose turn hasn't come can pay, which may not fit in an Amount.
+  var later: i128 = 0
+  for item, terms in payers { later += min(terms.limit, left[item]) }
 
-    share = min(unpaid, min(limit, left[item]))
+  var shares: Bundle = Map(), unpaid = cost
+  for item, terms in payers {
+    most = min(terms.limit, left[item])
+    later -= most
+    unrounded = min(unpaid, most)
+    rounded = unrounded - unrounded % terms.round_to
+    share = if unpaid - rounded <= later { rounded } else { unrounded }
     shares[item] = share
     unpaid -= share
   }

@@ -3,7 +3,7 @@
 import json { Json }
 import time
 import unicode
-import ./protocol { Amount, Bundle, ByStep, Item, Need }
+import ./protocol { Amount, Bundle, ByStep, Item, Need, Payers, Terms }
 
 pub type Money = Decimal(2)
 type Funds = Money where it >= 0, "can't be negative"
@@ -274,12 +274,12 @@ fn Catalog.needs_of(self, job: Job) -> ByStep<Need> {
 // order and with their limits.
 spec fn is_funded_as_listed(need: Need, job: Job, budgets: Map<Text, Item>) -> Bool {
   funding = job.funding else return true
-  need is :split(cost, limits)
+  need is :split(cost, payers)
     and cost == job.cost.units
-    and limits.size == funding.size
+    and payers.size == funding.size
     and every at, source in funding {
-      budgets.get(source.budget) == limits.keys()[at]
-        and limits.values()[at] == exact_limit(source, cost)
+      budgets.get(source.budget) == payers.keys()[at]
+        and payers.values()[at].limit == exact_limit(source, cost)
     }
 }
 
@@ -290,23 +290,23 @@ fn Catalog.money_for(self, job: Job) -> Need {
   if job.budget is some(name) { return :all_of(Map.of_pairs([(@budget(job, name), cost)])) }
 
   funding = job.funding else never
-  var limits: Bundle = Map()
+  var payers: Payers = Map()
   for at, source in funding {
-    invariant limits.size == at
+    invariant payers.size == at
     invariant every earlier in 0..at {
-      @budgets.get(funding[earlier].budget) == limits.keys()[earlier]
-        and limits.values()[earlier] == exact_limit(funding[earlier], cost)
+      @budgets.get(funding[earlier].budget) == payers.keys()[earlier]
+        and payers.values()[earlier].limit == exact_limit(funding[earlier], cost)
     }
 
     item = @budget(job, source.budget)
-    if limits.has(item) {
+    if payers.has(item) {
       fail Mistake { message: "{job.home}: the funding names {source.budget} twice" }
     }
 
-    limits[item] = source.limit(cost)
+    payers[item] = Terms { limit: source.limit(cost) }
   }
 
-  :split(cost, Frozen.of(limits))
+  :split(cost, Frozen.of(payers))
 }
 
 fn Catalog.budget(self, job: Job, name: Name) -> Item {

@@ -88,7 +88,7 @@ fn paid_by(fields: Str) -> List<u8> {
 fn limits(cost: Str, funding: Str) -> List<(Item, Amount)> {
   need = parse(paid_by("\"cost\": {cost}, \"funding\": {funding}")).needs[0].money
   :split(_, by_budget) = need else panic("the job has funding")
-  by_budget.into_list()
+  by_budget.map((item, terms) => (item, terms.limit))
 }
 
 test "a limit is the least of the cost, `up_to` and `percent` rounded up to a cent" {

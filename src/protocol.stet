@@ -15,10 +15,17 @@ pub type Amount = Int where it >= 0
 
 pub type Bundle = Map<Item, Amount>
 
-// What a job asks of one node. Every retry is kept with its Need, so they share one list of limits.
+// How one budget pays toward a job, in cents. Rounding to one cent changes nothing.
+pub data Terms { limit: Amount, round_to: Multiple = 1 }
+pub type Multiple = Int where it > 0
+
+// A job's budgets, in the order that they pay.
+pub type Payers = Map<Item, Terms>
+
+// What a job asks of one node. Every retry is kept with its Need, so they share one list of payers.
 pub type Need =
   | all_of(Bundle)                               // money or materials: all of it, or nothing
-  | split(cost: Amount, limits: Frozen<Bundle>)  // money from budgets that pay in turn
+  | split(cost: Amount, payers: Frozen<Payers>)  // money from budgets that pay in turn
   | one_of(first: Item, end: Item)               // the first free appointment in `first..end`
 
 pub type Order = reserve(Need) | cancel
@@ -47,8 +54,8 @@ pub fn ByStep.at(self, step: Step) -> edit T {
 pub spec fn meets(bundle: Bundle, need: Need) -> Bool {
   match need {
     :all_of(wanted) => identical(bundle, wanted)
-    :split(cost, limits) => bundle.values().sum() == cost
-      and every item, share in bundle { limits.get(item) is some(limit) and share <= limit }
+    :split(cost, payers) => bundle.values().sum() == cost
+      and every item, share in bundle { payers.get(item) is some(terms) and share <= terms.limit }
     :one_of(first, end) => bundle.size == 1
       and every item, amount in bundle { first <= item < end and amount == 1 }
   }

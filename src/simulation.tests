@@ -26,8 +26,8 @@ fn audit(given: Plan, outcome: Run) {
       }
       :refused(_) => match given.needs[job].at(step) {
         :all_of(bundle) => expect bundle.any((item, amount) => amount > left.at(step)[item])
-        :split(cost, limits) =>
-          expect limits.map((item, limit) => min(limit, left.at(step)[item])).sum() < cost
+        :split(cost, payers) =>
+          expect payers.map((item, terms) => min(terms.limit, left.at(step)[item])).sum() < cost
         :one_of(first, end) => expect left.at(step)[first..end].sum() == 0
       }
       :canceled_early => {}

@@ -17,8 +17,8 @@ pub fn money(cents: Int) -> Text { Money.units(cents).text().with_commas() }
 pub fn request(given: Plan, step: Step, need: Need) -> Text {
   match need {
     :all_of(items) => "reserve {bundle(given, step, items)}"
-    :split(cost, limits) => {
-      budgets = limits.map((item, _) => given.budgets[item])
+    :split(cost, payers) => {
+      budgets = payers.map((item, _) => given.budgets[item])
       "reserve {money(cost)} from {budgets.join(", ")}"
     }
     :one_of(_, _) => "book an installer"

@@ -1,10 +1,14 @@
+import ./protocol { Payers, Terms }
+
 const winter: [u8] = embed "../examples/winter.json"
 
 // These list the example's second budget ahead of its first.
 fn shares(fund: Amount, county: Amount) -> Bundle { Map.of_pairs([(1, fund), (0, county)]) }
 
-test "a request names every budget, and no limit" {
-  expect request(plan.parse(winter), :money, :split(420_000, Frozen.of(shares(0, 150_000))))
+test "a request names every budget, and no limit or rounding" {
+  payers: Payers =
+    Map.of_pairs([(1, Terms { limit: 0 }), (0, Terms { limit: 150_000, round_to: 999 })])
+  expect request(plan.parse(winter), :money, :split(420_000, Frozen.of(payers)))
     == "reserve 4,200.00 from Winter fund, County"
 }
 
