@@ -107,6 +107,21 @@ a job that costs 4,200, the report might say either of these:
     money      holds 1,500.00 from Utility, 2,700.00 from County
     money      refused: only 3,900.00 of 4,200.00 available: 0.00 from Utility, 3,900.00 from County
 
+An entry may also give `round_to`, which is money above zero. Its share is worked out as above, and
+then rounded down to a multiple of that. What this takes off falls to the budgets after it:
+
+    "funding": [
+      { "budget": "Utility", "percent": 50, "round_to": 100.00 },
+      { "budget": "County" }
+    ]
+
+For a job that costs 2,750.50, the utility pays 1,300.00 and the county 1,450.50. A share below
+`round_to` becomes zero. Requests and refusals show no rounding.
+
+**Rounding never costs a home its grant.** If the budgets after an entry couldn't pay the rest,
+that entry's share isn't rounded. So if the county had only 1,400.00 left, each would pay 1,375.25.
+For the same reason, `round_to` on the last entry changes nothing.
+
 A plan is refused if two homes, two installers, two budgets or two materials in the stock are
 **alike**, even if one is unused. Names are alike if they differ only in case, in white space at
 either end, in the length or kind of a run of white space inside, or in whether an accented letter

@@ -45,8 +45,9 @@ data Job {
 
 type Funding = List<Source> where not it.is_empty(), "must list at least one budget"
 type Percent = Int where 1 <= it <= 100
+type RoundAmount = Money where it > 0, "must be above zero"
 
-data Source { budget: Name, percent: Percent?, up_to: Funds? }
+data Source { budget: Name, percent: Percent?, up_to: Funds?, round_to: RoundAmount? }
 
 // A null is refused, since a limit that went missing would let a budget pay too much.
 Job is Json { null_is_none = false }
@@ -66,6 +67,17 @@ fn Source.limit(self, cost: Amount) -> Amount {
 
   part = cost.mul_div(@percent else 100, 100, :ceiling) else never
   if @up_to is some(cap) { min(part, cap.units) } else { part }
+}
+
+spec fn are_terms_of(terms: Terms, source: Source, cost: Int) -> Bool {
+  terms.limit == exact_limit(source, cost)
+    and terms.round_to == if source.round_to is some(amount) { amount.units } else { 1 }
+}
+
+fn Source.terms(self, cost: Amount) -> Terms {
+  claim are_terms_of(result, self, cost)
+
+  Terms { limit: @limit(cost), round_to: @round_to?.units else 1 }
 }
 
 pub data Appointment { date: time.Date, installer: Text }
@@ -271,7 +283,7 @@ fn Catalog.needs_of(self, job: Job) -> ByStep<Need> {
 }
 
 // Whether a job with `funding` asks for its whole cost, from just the budgets in its list, in that
-// order and with their limits.
+// order and with their limits and rounding.
 spec fn is_funded_as_listed(need: Need, job: Job, budgets: Map<Text, Item>) -> Bool {
   funding = job.funding else return true
   need is :split(cost, payers)
@@ -279,7 +291,7 @@ spec fn is_funded_as_listed(need: Need, job: Job, budgets: Map<Text, Item>) -> B
     and payers.size == funding.size
     and every at, source in funding {
       budgets.get(source.budget) == payers.keys()[at]
-        and payers.values()[at].limit == exact_limit(source, cost)
+        and are_terms_of(payers.values()[at], source, cost)
     }
 }
 
@@ -295,7 +307,7 @@ fn Catalog.money_for(self, job: Job) -> Need {
     invariant payers.size == at
     invariant every earlier in 0..at {
       @budgets.get(funding[earlier].budget) == payers.keys()[earlier]
-        and payers.values()[earlier].limit == exact_limit(funding[earlier], cost)
+        and are_terms_of(payers.values()[earlier], funding[earlier], cost)
     }
 
     item = @budget(job, source.budget)
@@ -303,7 +315,7 @@ fn Catalog.money_for(self, job: Job) -> Need {
       fail Mistake { message: "{job.home}: the funding names {source.budget} twice" }
     }
 
-    payers[item] = Terms { limit: source.limit(cost) }
+    payers[item] = source.terms(cost)
   }
 
   :split(cost, Frozen.of(payers))

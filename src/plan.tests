@@ -138,6 +138,14 @@ test "each mistake in a job's funding is named" {
     ("up_to", "1e30"),
     ("up_to", "null"),
     ("upto", "5"),
+    ("round_to", "0.00"),
+    ("round_to", "-100"),
+    ("round_to", "0.005"),
+    ("round_to", "1e30"),
+    ("round_to", `"ten"`),
+    ("round_to", "true"),
+    ("round_to", "[100]"),
+    ("round_to", "null"),
   )
 
   expect funding_mistake("[\{\"budget\": \"County\", \"{field}\": {value}}]")
@@ -145,7 +153,8 @@ test "each mistake in a job's funding is named" {
 }
 
 test "a damaged plan is read or refused, and never panics" (position: u16, new_byte: u8?) {
-  funded = paid_by(`"cost": 42, "funding": [{"budget": "County", "percent": 50, "up_to": 15}]`)
+  entry = `{"budget": "County", "percent": 50, "up_to": 15, "round_to": 2}`
+  funded = paid_by("\"cost\": 42, \"funding\": [{entry}]")
   var source = if each(false, true) { funded } else { copy winter }
   index = Int(position) % source.size
   if new_byte is some(byte) { source[index] = byte } else { source.truncate(index) }
