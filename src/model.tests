@@ -16,17 +16,18 @@ type Supply = Int where 0 <= it <= 9
 type Demand = Int where 0 <= it <= 4
 type Budget = Int where 0 <= it < 3
 type Percent = Int where 1 <= it <= 100
+type RoundTo = Int where 1 <= it <= 5
 type Day = Int where 0 <= it < 3
 type Jobs = List<Job> where it.size <= 8
 
 data Job { payer: Payer, cents: Demand, materials: [Demand?; 2], days: (Day, Day) }
-data Source { budget: Budget, percent: Percent?, up_to: Demand? }
+data Source { budget: Budget, percent: Percent?, up_to: Demand?, round_to: RoundTo? }
 type Payer = plain(Budget) | funding([Source; 3])
 
 // A budget that's drawn again is left out, so a list has from one to three.
 fn Job.sources(self) -> List<Source> {
   match @payer {
-    :plain(budget) => [Source { budget, percent: none, up_to: none }]
+    :plain(budget) => [Source { budget, percent: none, up_to: none, round_to: none }]
     :funding(drawn) => {
       var seen = Set<Int>()
       drawn.filter(source => seen.add(source.budget))
@@ -59,10 +60,12 @@ fn object(names: [Str], value: fn(Int) -> Text?) -> Text {
 
 fn Job.payer_json(self) -> Text {
   if @payer is :plain(budget) { return "\"budget\": \"{budget_names[budget]}\"" }
-  entries = @sources().map(source => object(["budget", "percent", "up_to"], field => match field {
+  fields = ["budget", "percent", "up_to", "round_to"]
+  entries = @sources().map(source => object(fields, field => match field {
     0 => "\"{budget_names[source.budget]}\""
     1 => source.percent.map(percent => "{percent}")
-    else => source.up_to.map(cents => "0.0{cents}")
+    2 => source.up_to.map(cents => "0.0{cents}")
+    else => source.round_to.map(cents => "0.0{cents}")
   }))
 
   "\"funding\": [{entries.join(", ")}]"
@@ -110,10 +113,9 @@ fn Job.money(self, shares: [Share]) -> Text {
 }
 
 // Pays a cent at a time, from the first budget that may still pay one.
-fn Books.shares(self, job: Job) -> List<Share> {
-  sources = job.sources()
+fn Books.unrounded(self, job: Job, sources: [Source], cents: Int) -> List<Share> {
   var shares = sources.map(source => Share { budget: source.budget, cents: 0 })
-  for _ in 0..job.cents {
+  for _ in 0..cents {
     for at, source in sources {
       if shares[at].cents == job.limit(source) or shares[at].cents == @cents[source.budget] {
         continue
@@ -125,6 +127,35 @@ fn Books.shares(self, job: Job) -> List<Share> {
   }
 
   shares
+}
+
+fn total(shares: [Share]) -> Int { shares.sum(share => share.cents) }
+
+// Rounds every share, or else just those whose odd cents the later budgets can take on.
+fn Books.rounded(self, job: Job, is_forced: Bool) -> List<Share> {
+  sources = job.sources()
+  var shares = List<Share>()
+  for at, source in sources {
+    unpaid = job.cents - total(shares)
+    whole = @unrounded(job, sources[at..], unpaid)[0].cents
+    var cents = 0
+    while cents + (source.round_to else 1) <= whole { cents += source.round_to else 1 }
+    is_covered = total(@unrounded(job, sources[at + 1..], unpaid - cents)) == unpaid - cents
+    shares.push(Share {
+      budget: source.budget,
+      cents: if is_forced or is_covered { cents } else { whole },
+    })
+  }
+
+  shares
+}
+
+// Rounding has no part in a refusal, and only gives way where it would leave the job short.
+fn Books.shares(self, job: Job) -> List<Share> {
+  unrounded = @unrounded(job, job.sources(), job.cents)
+  if total(unrounded) < job.cents { return unrounded }
+  all_round = @rounded(job, is_forced: true)
+  if total(all_round) == job.cents { all_round } else { @rounded(job, is_forced: false) }
 }
 
 // What a line of the report says that each of the job's budgets pays.
@@ -173,7 +204,7 @@ fn Books.charge(edit self, job: Job, shares: [Share], slot: Slot) {
 // What becomes of a job that has the nodes to itself, on a calm network.
 fn Books.decide(edit self, job: Job) -> List<Text> {
   shares = @shares(job)
-  found = shares.sum(share => share.cents)
+  found = total(shares)
   if found < job.cents {
     return [
       "undone, because the grant office refused",
@@ -282,7 +313,7 @@ test "in a storm, a home gets all that it asked for, or costs the program nothin
     shares = job.shares_in(said[1])
     slots = left.free_slots(job).filter(slot => said == job.booked(shares, slot))
     expect slots.size == 1
-    expect shares.sum(share => share.cents) == job.cents
+    expect total(shares) == job.cents
     for place, source in job.sources() {
       expect shares[place].cents <= min(job.limit(source), left.cents[source.budget])
     }
