@@ -1,6 +1,8 @@
 // The rules of a node that owns a step. The grant office, the depot and the scheduler all follow
 // them, each with its own supplies.
-import ./protocol { Amount, Answer, Bundle, Item, JobId, Need, Order, Payers, Terms, meets }
+import ./protocol {
+  Amount, Answer, Bundle, Item, JobId, Multiple, Need, Order, Payers, Terms, meets,
+}
 
 pub type Shortage =
   | too_little(item: Item, left: Amount)
@@ -65,9 +67,9 @@ spec fn available_from(first: Int, left: [Amount], payers: Payers) -> Int {
 }
 
 // All that a budget can pay of what's unpaid, rounded down if the later ones can pay the rest.
-spec fn share_due(unpaid: Int, most: Int, terms: Terms, later: Int) -> Int {
+spec fn share_due(unpaid: Int, most: Int, round_to: Multiple, later: Int) -> Int {
   unrounded = min(unpaid, most)
-  rounded = unrounded / terms.round_to * terms.round_to
+  rounded = unrounded / round_to * round_to
   if rounded + later >= unpaid { rounded } else { unrounded }
 }
 
@@ -77,7 +79,7 @@ spec fn are_paid_in_turn(shares: Bundle, left: [Amount], cost: Amount, payers: P
     shares.values()[at] == share_due(
       cost - shares.values()[..at].sum(),
       most_from(left, entry.key, entry.value),
-      entry.value,
+      entry.value.round_to,
       available_from(at + 1, left, payers),
     )
   }
@@ -223,20 +225,52 @@ fn share_out(left: [Amount], cost: Amount, payers: Payers) -> Bundle {
 
   // The most that the budgets whose turn hasn't come can pay, which may not fit in an Amount.
   var later: i128 = 0
-  for item, terms in payers { later += min(terms.limit, left[item]) }
+  for item, terms in payers {
+    invariant later + available_from(payers.size - _rest.size(), left, payers)
+      == available(left, payers)
+
+    later += min(terms.limit, left[item])
+  }
 
   var shares: Bundle = Map(), unpaid = cost
   for item, terms in payers {
+    invariant shares.size + _rest.size() == payers.size
+    invariant shares.keys() == payers.keys()[..shares.size]
+    invariant unpaid == cost - shares.values().sum()
+    invariant later == available_from(shares.size, left, payers)
+
+    // Rounding has given up nothing that the job needs.
+    invariant shares.values().sum() + min(unpaid, later) == min(cost, available(left, payers))
+    invariant every at, entry in payers.entry_list()[..shares.size] {
+      shares.values()[at] == share_due(
+        cost - shares.values()[..at].sum(),
+        most_from(left, entry.key, entry.value),
+        entry.value.round_to,
+        available_from(at + 1, left, payers),
+      )
+    }
+
     most = min(terms.limit, left[item])
     later -= most
-    unrounded = min(unpaid, most)
-    rounded = unrounded - unrounded % terms.round_to
-    share = if unpaid - rounded <= later { rounded } else { unrounded }
+    share = next_share(unpaid, most, terms.round_to, later)
     shares[item] = share
     unpaid -= share
   }
 
   shares
+}
+
+// The share of a budget that can pay `most`, when the budgets after it can pay `later`.
+fn next_share(unpaid: Amount, most: Amount, round_to: Multiple, later: i128) -> Amount {
+  claim result == share_due(unpaid, most, round_to, later)
+
+  // No funder pays more for being rounded, and no home is left short by it.
+  claim result <= min(unpaid, most)
+  claim result == min(unpaid, most) or result + later >= unpaid
+
+  unrounded = min(unpaid, most)
+  rounded = unrounded - unrounded % round_to
+  if unpaid - rounded <= later { rounded } else { unrounded }
 }
 
 fn deduct(edit left: List<Amount>, bundle: Bundle) {

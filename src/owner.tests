@@ -1,5 +1,3 @@
-import ./protocol { Multiple }
-
 fn money(cents: Amount) -> Order { :reserve(:all_of(Map.of_pairs([(0, cents)]))) }
 
 test "money is granted to the last cent, and no further" {
