@@ -1,6 +1,6 @@
 #!/bin/sh
-# Runs 10,000 jobs that share three budgets. Each share in the history is worked out again from the
-# rule, and the statement is set beside the history and the report.
+# Runs 10,000 jobs that share three budgets, with and without rounding. Each share in the history is
+# worked out again from the rule, and the statement is set beside the history and the report.
 set -eu
 
 # The utility runs dry first, and then the others. There are installers' days for 5,000 jobs, but
@@ -22,14 +22,19 @@ awk 'BEGIN {
     printf "\"earliest\": \"2027-03-%s\", \"latest\": \"2027-03-31\"}", job % 5 ? "01" : "31"
   }
   print "]}"
-}' > plan.json
+}' > plain.json
 
-# audit OPTIONS...
+# The utility pays in hundreds, and the parish in fifties. The county can't take on what they leave
+# of a large job, so some shares have to stay unrounded.
+sed -e 's/"up_to": 1500/&, "round_to": 100/g' -e 's/"percent": 17/&, "round_to": 50/g' \
+  -e 's/"budget": "County"/&, "up_to": 2500/g' plain.json > rounded.json
+
+# audit PLAN OPTIONS...
 audit() {
   echo "$*"
-  "$PROGRAM" plan.json "$@" --history > out
-  "$PROGRAM" plan.json "$@" --statement > statement
-  sed 's/,//g' out | awk '
+  "$PROGRAM" "$@" --history > out
+  "$PROGRAM" "$@" --statement > statement
+  sed 's/,//g' out | awk -v plan="$1" '
     function check(is_true, what) { if (!is_true) { print what ", at line " NR; failed = 1 } }
     function cents(text) { sub(/\./, "", text); return text + 0 }
     function money(n) { return sprintf("%d.%02d", int(n / 100), n % 100) }
@@ -44,6 +49,8 @@ audit() {
     BEGIN {
       split("Utility Parish County", name)
       left[1] = 300000000; left[2] = 200000000; left[3] = 600000000
+      is_rounded = plan == "rounded.json"
+      split(is_rounded ? "10000 5000 1" : "1 1 1", round_to)
     }
 
     $2 == "grant" && $4 == "Home" { job = $5; said = $0; sub(/^.*Home [0-9]+ +/, "", said) }
@@ -52,9 +59,13 @@ audit() {
       unpaid = cost = 100000 + job * 7919 % 400000
       limit[1] = least(int((cost + 1) / 2), 150000)
       limit[2] = int((cost * 17 + 99) / 100)
-      limit[3] = cost
+      limit[3] = is_rounded ? least(cost, 250000) : cost
       for (at = 1; at <= 3; at++) {
         share[job, at] = least(unpaid, least(limit[at], left[at]))
+        odd = share[job, at] % round_to[at]
+        uncovered = unpaid - share[job, at] + odd
+        for (later = at + 1; later <= 3; later++) uncovered -= least(limit[later], left[later])
+        if (odd && uncovered <= 0) { share[job, at] -= odd; roundings++ }
         unpaid -= share[job, at]
       }
       if (unpaid) {
@@ -65,6 +76,7 @@ audit() {
         check(said == "reserves" listed(job, 0), "the shares are wrong")
         for (at = 1; at <= 3; at++) left[at] -= share[job, at]
         holds[job] = 1
+        if (share[job, 1] % round_to[1] || share[job, 2] % round_to[2]) exceptions++
       }
     }
     $2 == "grant" && $6 == "releases" {
@@ -91,11 +103,16 @@ audit() {
         check(total == held[name[at]] && left[at] == spare[name[at]], name[at] " does not add up")
       }
       check(refusals >= 500 && releases >= 500, refusals " refusals and " releases " releases")
+      if (is_rounded) {
+        check(roundings >= 500 && exceptions >= 20, roundings " rounded and " exceptions " not")
+      }
       exit failed
     }'
   cmp expected statement
 }
 
-audit --calm
-audit --seed 1
-audit --gap 0s --storm 10m --late 30 --crash 0 --tries 2
+for plan in plain.json rounded.json; do
+  audit $plan --calm
+  audit $plan --seed 1
+  audit $plan --gap 0s --storm 10m --late 30 --crash 0 --tries 2
+done
