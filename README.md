@@ -160,9 +160,11 @@ and src/owner.stet).
   that's really short, and how much is left. An appointment is the first free one of those that the
   job may take.
 - For a job with `funding`, "covers" means that its budgets, within their limits, have enough
-  between them. Each share is the least of what's unpaid, its limit and what its budget has left, in
-  a refusal too. The shares that a job holds add up to exactly its cost, and never change. A
-  cancellation gives each budget back just its own share.
+  between them, whatever their `round_to`. Each share is the least of what's unpaid, its limit and
+  what its budget has left. It's then rounded down to a multiple of `round_to`, unless the later
+  budgets couldn't pay the rest. In a refusal, no share is rounded.
+- The shares that a job holds add up to exactly its cost, and never change. A budget gives up just
+  its share, so what rounding takes off stays in it, and a cancellation gives just that share back.
 - A job is only undone if the node that's blamed did refuse it, or a timer ran out whose count had
   reached `--tries`. That the count is the number of requests sent is only tested.
 - No job can be stuck. Each time that its timer runs out and the order and its answer both get
@@ -181,7 +183,8 @@ These are proved of the plan, once the JSON has been read (src/plan.stet).
 - The appointments are in order of date, and a job may take exactly those from its `earliest` to its
   `latest`.
 - A job with `funding` asks for its whole cost, with one limit for each entry, in the list's order.
-  Each limit is exact to the cent, however large the cost.
+  Each limit is exact to the cent, however large the cost. Each entry has its own `round_to`, or one
+  cent if it gives none.
 
 This is proved of the statement's rows, before they're written out (src/statement.stet).
 
@@ -205,8 +208,8 @@ or nothing, and treat the coordinator's phases as saved as soon as they change.
   check that a backlog clears too.
 - **The rest of reading the plan:** its names, costs and materials, which other plans are refused,
   that installers who are free on the same day stay in the order listed, that a budget's name leads
-  to its money, and that the appointments and each job's days and limits are handed to the nodes
-  unchanged.
+  to its money, and that the appointments and each job's days, limits and `round_to` are handed to
+  the nodes unchanged.
 - **The options, the history, the report and the statement's text.** src/model.tests takes generated
   plans from JSON to report and statement, and compares those with books of its own. Other tests
   audit the history.
@@ -214,4 +217,5 @@ or nothing, and treat the coordinator's phases as saved as soon as they change.
   jobs have to finish during the storm, with thousands undone and hundreds of cancellations ahead of
   their requests. One of those two has crashes. In the third, with the default options, seven in ten
   have to finish by then, and in the fourth a backlog clears afterward. test/funding.sh works out
-  every share again in three runs where jobs share three budgets, and checks the statement too.
+  every share again in six runs where jobs share three budgets, half of them with `round_to`, and
+  checks the statement too.

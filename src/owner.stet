@@ -85,6 +85,13 @@ spec fn are_paid_in_turn(shares: Bundle, left: [Amount], cost: Amount, payers: P
   }
 }
 
+// Whether each share is all that its budget can pay, with nothing rounded off.
+spec fn pay_their_most(shares: Bundle, left: [Amount], payers: Payers) -> Bool {
+  every item, share in shares {
+    payers.get(item) is some(terms) and share == most_from(left, item, terms)
+  }
+}
+
 // Whether no budget or free appointment was passed over for a later one.
 spec fn is_first_choice(bundle: Bundle, left: [Amount], need: Need) -> Bool {
   match need {
@@ -105,6 +112,7 @@ spec fn explains(shortage: Shortage, left: [Amount], need: Need) -> Bool {
       and cost == asked
       and are_paid_in_turn(shares, left, cost, payers)
       and shares.values().sum() < cost
+      and pay_their_most(shares, left, payers)
     :none_free => need is :one_of(_, _)
   }
 }
@@ -216,6 +224,7 @@ fn choose(left: [Amount], need: Need) -> Bundle fails Shortage {
 fn share_out(left: [Amount], cost: Amount, payers: Payers) -> Bundle {
   claim are_paid_in_turn(result, left, cost, payers)
   claim result.values().sum() == min(cost, available(left, payers))
+  claim if available(left, payers) < cost { pay_their_most(result, left, payers) }
   claim every item, share in result {
     payers.get(item) is some(terms)
       and share <= terms.limit
@@ -241,6 +250,10 @@ fn share_out(left: [Amount], cost: Amount, payers: Payers) -> Bundle {
 
     // Rounding has given up nothing that the job needs.
     invariant shares.values().sum() + min(unpaid, later) == min(cost, available(left, payers))
+    invariant if available(left, payers) < cost {
+      unpaid > later and pay_their_most(shares, left, payers)
+    }
+
     invariant every at, entry in payers.entry_list()[..shares.size] {
       shares.values()[at] == share_due(
         cost - shares.values()[..at].sum(),
