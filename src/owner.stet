@@ -265,6 +265,13 @@ fn share_out(left: [Amount], cost: Amount, payers: Payers) -> Bundle {
 
     most = min(terms.limit, left[item])
     later -= most
+
+    // Without this step, the last invariant takes a long search.
+    prove payers.entry_list()[shares.size].key == item
+      and payers.entry_list()[shares.size].value == terms
+      and most == most_from(left, item, terms)
+      and later == available_from(shares.size + 1, left, payers)
+
     share = next_share(unpaid, most, terms.round_to, later)
     shares[item] = share
     unpaid -= share
