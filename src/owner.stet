@@ -68,6 +68,8 @@ spec fn available_from(first: Int, left: [Amount], payers: Payers) -> Int {
 
 // All that a budget can pay of what's unpaid, rounded down if the later ones can pay the rest.
 spec fn share_due(unpaid: Int, most: Int, round_to: Multiple, later: Int) -> Int {
+  opaque
+
   unrounded = min(unpaid, most)
   rounded = unrounded / round_to * round_to
   if rounded + later >= unpaid { rounded } else { unrounded }
@@ -273,6 +275,8 @@ fn share_out(left: [Amount], cost: Amount, payers: Payers) -> Bundle {
       and later == available_from(shares.size + 1, left, payers)
 
     share = next_share(unpaid, most, terms.round_to, later)
+    prove share + min(unpaid - share, later) == min(unpaid, most + later)
+
     shares[item] = share
     unpaid -= share
   }
