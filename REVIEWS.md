@@ -1,0 +1,49 @@
+# Reviews
+
+## 2027-01-06, at d77f94a (after `round_to`)
+
+**No bug was found in the program.** README.md promised too much in two places: see items 1 and 5.
+
+### What was tried
+- 3,000 random plans with `funding`, `percent`, `up_to` and `round_to`, with amounts up to the
+  largest, and each fault from 0 to 100%. A separate model checked every reservation, refusal and
+  release in the history, then what each job holds, the budgets' totals and the statement. They all
+  agreed. The runs had 3,033 early cancellations and 7,815 releases.
+- The 24 given cases, and README.md's example of a late request.
+- Odd amounts, dates and names, repeated keys, nulls, bad `round_to`s, and each option at its edges.
+- A plan that's empty, cut short, doubled, deeply nested, in another encoding, piped in or reached
+  through a link, and output to a full disk.
+- Large plans: 10,000 jobs took 0.3 s, or 7 s with `--crash 100 --downtime 0s`. 50,000 took 6 s, and
+  100,000 took 27 s.
+
+### For the owner to decide
+Each was seen in the built program, 1 to 3 with `--calm`.
+
+1. **Rounding one home's shares can cost a later home its grant.** Utility has 5,000.00 and County
+   2,400.00. Home A costs 2,750.50, with Utility paying 50% and County the rest. Home B costs
+   1,000.00, from County alone. Both are booked. Give Utility a `round_to` of 100.00, and B is
+   refused with "only 949.50 from County left", while Utility keeps 3,700.00. That follows the
+   ticket, but README.md said "Rounding never costs a home its grant". Is that price acceptable?
+2. **A funder with `round_to` can be billed an odd amount, and nothing in the output says why.**
+   This is the open question in NOTES.md, and departs from the ticket. For home A, with Utility's
+   `round_to` at 100.00:
+   - If County has 1,400.00, Utility pays 1,375.25.
+   - If Utility has 75.25 and County 2,700.00, Utility pays 75.25, which the ticket makes zero.
+   - If the `round_to` is on County instead, the last entry, it's accepted and has no effect. County
+     pays 1,375.25, even though both budgets have plenty.
+
+   Should such a job be refused, or its share be marked?
+3. **An invisible character gets one home paid for twice, or one installer booked twice.** Jobs for
+   "3 Birch Lane" and the same with U+200B after it are both paid. With calendars for "Ben" and the
+   same with U+FEFF before it, Ben is booked twice on 2027-02-01. The statement's two rows look
+   identical. README.md names this gap, but staff who paste names can't see it. Should such names
+   count as alike?
+
+### Already decided, and still so
+4. A refusal is final. County has 1,000.00 and two jobs each cost that, the first with too little
+   stock. With `--calm --gap 100ms`, both are undone and County ends untouched.
+5. Nine jobs in ten finish during the storm on average, as the owner asked, but not in every run, as
+   README.md implied. Of 300 well-supplied jobs, 99.5% did over seeds 1 to 300. Three seeds fell
+   short: 256 jobs on seeds 76 and 202, and 269 on seed 132.
+6. A long outage uses much memory. 100 jobs with `--loss 100 --crash 0 --storm 24h` took 209 MB, in
+   line with README.md, and 505 MB with `--messages`.
