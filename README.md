@@ -65,9 +65,9 @@ outage can use up the memory: 1,000 jobs with `--loss 100 --crash 0 --storm 24h`
 10,000 would take about 20 GB.
 
 `--crash` is a chance for each action, so a restarted coordinator takes up its jobs one at a time.
-With the default options and supplies for every job, over nine in ten then finish before the storm
-ends. It has little time to spare, though. With a shorter `--gap`, harsher faults or thousands of
-jobs to undo, a backlog builds up and clears after the storm.
+With the default options and supplies for every job, on average over nine in ten then finish before
+the storm ends. It has little time to spare, though. With a shorter `--gap`, harsher faults or
+thousands of jobs to undo, a backlog builds up and clears after the storm.
 
 ## The plan
 
@@ -118,9 +118,11 @@ then rounded down to a multiple of that. What this takes off falls to the budget
 For a job that costs 2,750.50, the utility pays 1,300.00 and the county 1,450.50. A share below
 `round_to` becomes zero. Requests and refusals show no rounding.
 
-**Rounding never costs a home its grant.** If the budgets after an entry couldn't pay the rest,
-that entry's share isn't rounded. So if the county had only 1,400.00 left, each would pay 1,375.25.
-For the same reason, `round_to` on the last entry changes nothing.
+**A job is never refused because of its own rounding.** If the budgets after an entry couldn't pay
+the rest, that entry's share isn't rounded. So if the county had only 1,400.00 left, each would pay
+1,375.25. For the same reason, `round_to` on the last entry changes nothing.
+
+Rounding can still cost another home its grant. The county pays more, so it may run out sooner.
 
 A plan is refused if two homes, two installers, two budgets or two materials in the stock are
 **alike**, even if one is unused. Names are alike if they differ only in case, in white space at
@@ -154,46 +156,52 @@ and src/owner.stet).
 - What's left and what jobs hold always add up to what was supplied, and nothing is overspent.
 - A job takes from a node at most once, and what it took is released at most once.
 - A cancellation that comes first is remembered through restarts, and the late request takes
-  nothing. A restarted owner is rebuilt from what it saved.
+  nothing. The grant office, depot and scheduler each restart from just what they saved.
 - Unless it was canceled first, a job's first request to a node is granted if what's left covers it,
   and refused if not. A refusal of materials, or of money from a plain `budget`, names something
   that's really short, and how much is left. An appointment is the first free one of those that the
   job may take.
-- For a job with `funding`, "covers" means that its budgets, within their limits, have enough
-  between them, whatever their `round_to`. Each share is the least of what's unpaid, its limit and
-  what its budget has left. It's then rounded down to a multiple of `round_to`, unless the later
-  budgets couldn't pay the rest. In a refusal, no share is rounded.
+- A job with `funding` is covered if its budgets, within their limits, have enough left between
+  them. Its own `round_to` has no say in that, but earlier jobs' rounding changes what's left.
+- Each share is the least of what's unpaid, its limit and what its budget has left. It's then
+  rounded down to a multiple of `round_to`, unless the later budgets couldn't pay the rest. In a
+  refusal, no share is rounded.
 - The shares that a job holds add up to exactly its cost, and never change. A budget gives up just
   its share, so what rounding takes off stays in it, and a cancellation gives just that share back.
-- A job is only undone if the node that's blamed did refuse it, or a timer ran out whose count had
-  reached `--tries`. That the count is the number of requests sent is only tested.
-- No job can be stuck. Each time that its timer runs out and the order and its answer both get
-  through, it moves on. It never goes back, and finishes within six moves. The coordinator asks for
-  a timer for every unfinished job, including after a restart.
-- A restarted coordinator lists each unfinished job once, in the plan's order. No job's turn is set
-  before it's due to start, and each turn begins with no tries used (src/simulation.stet). That the
-  turns then come in that order, 50 ms apart, is only tested.
+- A job is only undone if the node that's blamed did refuse it, or the coordinator counted `--tries`
+  tries and the last one timed out. That it counts one try for each request sent is only tested.
+- No job can be stuck. Whenever the coordinator tries again, and its message and the answer both get
+  through, the job moves on to its next request or cancellation, or finishes. It never goes back,
+  and finishes within six such moves. The coordinator asks for a retry timer for every unfinished
+  job, including after a restart.
+- A restarted coordinator lists each unfinished job once, in the plan's order. No job is set to be
+  taken up before it's due to start, and each has all of its tries again (src/simulation.stet). That
+  they're then taken up in that order, 50 ms apart, is only tested.
 
-These are proved of the plan, once the JSON has been read (src/plan.stet).
+These are proved of the steps that prepare a plan, once its JSON has been read (src/plan.stet). That
+a good plan is accepted, and that the results reach the nodes unchanged and for the right home, is
+only tested.
 
-- No plan is accepted in which two homes, installers, budgets or materials have the same key for
-  comparing names. That names get the same key just when they're alike is only tested.
-- The scheduler is supplied with each listed day of each installer exactly once, and with no others.
-  So nobody is booked twice for one day, unless they're listed under names that aren't alike.
+- No plan is accepted in which two homes, installers, budgets or materials have the same name once
+  the names are tidied for comparing. That tidying removes just the differences in case, spacing and
+  how an accent is typed is only tested.
+- There's exactly one appointment for each listed day of each installer, and there are no others. So
+  nobody is booked twice for one day, unless they're listed under two names that differ once tidied.
 - The appointments are in order of date, and a job may take exactly those from its `earliest` to its
   `latest`.
 - A job with `funding` asks for its whole cost, with one limit for each entry, in the list's order.
-  Each limit is exact to the cent, however large the cost. Each entry has its own `round_to`, or one
-  cent if it gives none.
+  Each limit is exact to the cent, however large the cost, and each entry keeps its own `round_to`.
+  That a job with a plain `budget` asks for its cost, and that any job asks for the materials that
+  it lists, is only tested.
 
 This is proved of the statement's rows, before they're written out (src/statement.stet).
 
 - Each is a share above zero that its job holds from that budget, and a budget's rows add up to all
   that jobs hold of it. That the report prints the same total as Held is only tested, and so are the
-  rows' order, installers, dates and quoting.
+  rows' order, names, dates and quoting.
 
 The proofs are about calls that return, so they don't rule out a panic. They take a save to be all
-or nothing, and treat the coordinator's phases as saved as soon as they change.
+or nothing, and treat a job's progress as saved as soon as the coordinator changes it.
 
 ## What's only tested or checked
 
