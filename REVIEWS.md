@@ -47,3 +47,43 @@ Each was seen in the built program, 1 to 3 with `--calm`.
    short: 256 jobs on seeds 76 and 202, and 269 on seed 132.
 6. A long outage uses much memory. 100 jobs with `--loss 100 --crash 0 --storm 24h` took 209 MB, in
    line with README.md, and 505 MB with `--messages`.
+
+## 2027-01-06, at 73f1dc0 (a second look)
+
+**No bug was found.** The review above mostly followed the money, so this one followed the messages,
+the clock, the materials and the installers.
+
+### What was tried
+- 3,000 random plans, with each fault from 0 to 100%, gaps on both sides of the 50 ms pace, unsorted
+  calendars, and homes named like options, paths and events. A separate model replayed about a
+  million lines of `--messages`: every delivery, answer, retry, turn, outage, order of materials and
+  choice of installer. All agreed, as did the summary's counts and the statement.
+- `--history` and `--job` on those runs, which showed just the right lines of `--messages`.
+- 9,491 pairs of names, for case, accents and white space across Unicode, against Python's tables.
+  No alike pair got through, and no other pair was called alike.
+- Times under a millisecond, a plan replaced during 300 runs, and the output piped back in.
+- 10,000 jobs with 30 materials each, 50 funders each or 2,000 full calendars, each under 2 s. With
+  `--gap 1m --crash 50` they took 26 s.
+
+### For the owner to decide
+Each was seen in the built program.
+
+1. **A home with flexible dates can take another home's only day.** Ana is free on 2027-02-01 and
+   2027-02-02. Home A can take either, and home B, listed second, only the first. With `--calm`, B
+   is undone and Ana's second day goes unused. In 20 calm seasons of 300 homes, with windows of up
+   to a week and just enough days for all, 16 to 23 homes were refused an installer. With the same
+   jobs listed in order of `latest`, none was. That follows README.md. Should it advise that order?
+2. **Spacing jobs out undoes more of them.** Of 300 well-supplied jobs over seeds 1 to 20, with the
+   default faults, 2 in 6,000 were undone for want of an answer. With `--gap 1m`, 69 were. It's
+   decided that a step can fail so, but staff may expect a longer gap to be safer. Should README.md
+   warn them?
+3. **A name with an invisible direction mark is refused in misleading words.** "3 Birch Lane" with
+   U+200E after it gets "jobs[0].home: must be one line of text, and not blank", though it looks
+   like one good line. Such marks come with pasted text. Should the message name the character?
+
+### Smaller things
+4. README.md's "about ten seconds" for 50,000 jobs holds for small orders. They took 13 s with one
+   material each, 19 s with 10, and 28 s with 20.
+5. An installer whose calendar is empty has no row in the report.
+6. `--calm` doesn't make the seed irrelevant. With `--gap 0s` and money for one of two homes, seed 1
+   pays for the second home, and seed 2 for the first. NOTES.md allows it: the first to arrive wins.
