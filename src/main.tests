@@ -232,11 +232,12 @@ fn run_plan(
   run_command("plan.json {options}")
 }
 
-fn refusal(kind: Str, first: Str, second: Str) -> CommandResult {
+fn refusal(kind: Str, first: Str, second: Str, invisible: Str? = none) -> CommandResult {
+  ending = invisible.map(codes => ", apart from invisible characters: {codes}") else ""
   CommandResult {
     exit_code: 1,
     stderr: "retrofit: plan.json: the {kind} \"{first}\" and \"{second}\" differ only in case, "
-      + "spacing or how an accent is typed\n",
+      + "spacing or how an accent is typed{ending}\n",
   }
 }
 
@@ -268,6 +269,49 @@ test "so is a budget or a material, even one that's unused" with scenarios {
       == refusal("budgets", "Winter fund", "Winter Fund")
     expect run_plan([job("3 Birch Lane")], stock: `"loft roll": 40, "loft  roll": 40`)
       == refusal("materials", "loft roll", "loft  roll")
+  })
+}
+
+test "an invisible character doesn't make a second home or installer" with scenarios {
+  with_tool(() => {
+    expect run_plan([job("3 Birch Lane"), job("7 Dale View"), job(`3 Birch Lane\u200b`)])
+      == refusal("homes", "3 Birch Lane", "3 Birch Lane\u{200b}", "U+200B")
+
+    jobs = [job("3 Birch Lane", last_day: 1), job("7 Dale View", last_day: 1)]
+    expect run_plan(jobs, calendars: `"Ben": ["2027-02-01"], "\ufeffBen": ["2027-02-01"]`)
+      == refusal("installers", "Ben", "\u{feff}Ben", "U+FEFF")
+  })
+}
+
+test "nor a second budget or material, even among spaces or before an accent" with scenarios {
+  with_tool(() => {
+    budgets = `"County": 10000, "Winter\u00ad fund": 6000, "WINTER \u2060 FUND": 6000`
+    expect run_plan([job("3 Birch Lane")], budgets: budgets)
+      == refusal("budgets", "Winter\u{ad} fund", "WINTER \u{2060} FUND", "U+00AD, U+2060")
+
+    stock = `"loft roll": 40, "li\u00e8ge": 5, "lie\u034f\u0300ge": 5`
+    expect run_plan([job("3 Birch Lane")], stock: stock)
+      == refusal("materials", "li\u{e8}ge", "lie\u{34f}\u{300}ge", "U+034F")
+  })
+}
+
+test "a name with an invisible character runs, and is printed as typed" with scenarios {
+  with_tool(() => {
+    persian = "\u{639}\u{644}\u{6cc}\u{200c}\u{631}\u{636}\u{627}"
+    jobs = [job("1 1 High St"), job(`1\u200b1 High St`)]
+    calendars = "\"{persian}\": [\"2027-02-01\"], \"Ben\": [\"2027-02-02\"]"
+    expect run_plan(jobs, calendars: calendars, options: "--calm --statement") == CommandResult {
+      stdout: """
+        budget,home,amount,installer,date
+        County,1 1 High St,4000.00,{persian},2027-02-01
+        County,1\u{200b}1 High St,4000.00,Ben,2027-02-02
+
+        """,
+    }
+
+    output = run_command("plan.json --calm --history").stdout
+    expect output.contains("  1\u{200b}1 High St  ") and output.contains("\n{persian}  ")
+    expect run_command("plan.json --job \"11 High St\"").exit_code == 2
   })
 }
 
