@@ -40,8 +40,11 @@ test "a job may take one day, cost nothing or need no materials" {
 test "a job's budget and materials have to match exactly" {
   expect mistake(`"County":`, `"County ":`) == "12 Alder Road: there's no budget named County"
   expect mistake(`"County":`, `"county":`) == "12 Alder Road: there's no budget named County"
+  expect mistake(`"County":`, `"County\u200b":`) == "12 Alder Road: there's no budget named County"
   expect mistake(`"loft roll": 14`, `"Loft roll": 14`)
     == "12 Alder Road: the stock doesn't list Loft roll"
+  expect mistake(`"loft roll": 14`, `"loft\u00ad roll": 14`)
+    == "12 Alder Road: the stock doesn't list loft\u{ad} roll"
 }
 
 test "a blank or unprintable name is refused, whatever it names" {
@@ -185,6 +188,11 @@ fn listing(kind: Kind, names: [Text]) -> Text {
     """
 }
 
+fn refusal(kind: Kind, names: [Text]) -> Text {
+  _ = parse(listing(kind, names)) catch e { return e.message }
+  "accepted"
+}
+
 // What a reader sees in a name, and the ways that each can be typed.
 type Sign = plain_e | accented_e | sigma | two | squared | space
 type Signs = List<Sign> where it.size <= 4
@@ -202,12 +210,60 @@ fn Sign.typed(self, way: u8) -> Text {
   ways[Int(way) % ways.size]
 }
 
-data Typing { ways: [u8; 4], leading: u8?, trailing: u8? }
+// Unicode's Default_Ignorable_Code_Point, less the direction marks, which no name may have.
+const invisible_ranges: List<(Int, Int)> = [
+  (0xad, 0xad),
+  (0x34f, 0x34f),
+  (0x115f, 0x1160),
+  (0x17b4, 0x17b5),
+  (0x180b, 0x180f),
+  (0x200b, 0x200d),
+  (0x2060, 0x2065),
+  (0x206a, 0x206f),
+  (0x3164, 0x3164),
+  (0xfe00, 0xfe0f),
+  (0xfeff, 0xfeff),
+  (0xffa0, 0xffa0),
+  (0xfff0, 0xfff8),
+  (0x1bca0, 0x1bca3),
+  (0x1d173, 0x1d17a),
+  (0xe0000, 0xe0fff),
+]
+
+fn char_at(code: Int) -> Char { Char.of(u32(code)) else panic("it isn't a surrogate") }
+
+// An invisible character, and where it lands in a name.
+data Stray { range: u8, step: u16, place: u8 }
+type Strays = List<Stray> where it.size <= 3
+
+fn Stray.char(self) -> Char {
+  (first, last) = invisible_ranges[Int(@range) % invisible_ranges.size]
+  char_at(first + Int(@step) % (last - first + 1))
+}
+
+fn with_strays(text: Str, strays: [Stray]) -> Text {
+  var chars = text.char_list()
+  for stray in strays {
+    chars.insert(Int(stray.place) % (chars.size + 1), stray.char())
+  }
+
+  chars.map(char => "{char}").join("")
+}
+
+// The characters that a message gives by number, as in U+200B.
+fn named_in(message: Str) -> List<Char> {
+  message.words().filter_map(word => {
+    digits = (try word.strip_prefix("U+")).trim_suffix(",")
+    char_at(try digits.parse_digits(16))
+  })
+}
+
+data Typing { ways: [u8; 4], leading: u8?, trailing: u8?, strays: Strays }
 
 fn Typing.name(self, signs: Signs) -> Text {
   var name = (@leading.map(way => Sign.space.typed(way)) else "") + "B"
   for at, sign in signs { name.add(sign.typed(@ways[at])) }
-  name + (@trailing.map(way => Sign.space.typed(way)) else "")
+  with_strays(name + (@trailing.map(way => Sign.space.typed(way)) else ""), @strays)
 }
 
 // A run of spaces reads as one, and as none at the end.
@@ -232,10 +288,30 @@ test "two names of one kind are refused if they read the same, and only then" (
   _ = parse(listing(kind, [first, "Between", second])) catch e {
     expect as_read(signs) == as_read(others)
     expect e.message.contains("\"{first}\" and \"{second}\"") == (first != second)
+    if first != second {
+      invisible = Set.of((typings.0.strays + typings.1.strays).map(stray => stray.char()))
+      expect named_in(e.message).sorted() == invisible.keys().sorted()
+    }
+
     return
   }
 
   expect as_read(signs) != as_read(others)
+}
+
+test "no invisible character makes a second name" {
+  for (first, last) in invisible_ranges {
+    for code in first..=last {
+      typed = "El{char_at(code)}m"
+      expect parse(listing(:homes, [typed])).homes == [typed]
+      expect named_in(refusal(:homes, ["Elm", typed])) == [char_at(code)]
+    }
+  }
+}
+
+test "a name with nothing to see is blank" (kind: Kind, space: u8?, strays: Strays) {
+  name = with_strays(space.map(way => Sign.space.typed(way)) else "", strays)
+  expect refusal(kind, [name]).ends_with("must be one line of text, and not blank")
 }
 
 test "a home that's repeated exactly is named as that, even after one that's only alike" {
@@ -250,7 +326,7 @@ test "the limits of what's alike" {
     each("HAUPTSTRASSE 1", "Hauptstrasse 1"),
   ])) fails Mistake { .. }
 
-  for (first, second) in [("Elm Rd", "Elm Road"), ("Elm", "Elm\u{200b}"), ("Işık", "IŞIK")] {
+  for (first, second) in [("Elm Rd", "Elm Road"), ("Işık", "IŞIK")] {
     expect parse(listing(:homes, [first, second])).homes == [first, second]
   }
 }
