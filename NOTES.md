@@ -21,7 +21,8 @@
 5. A repeated message changes nothing, so no job is charged twice.
 6. However often the coordinator crashes, it forgets no job. Once the faults stop, every job
    finishes.
-7. No plan that runs has two homes, or two installers, whose names are alike (see README.md).
+7. No plan that runs has two homes, installers, budgets or materials whose names are alike, once
+   their invisible characters are taken out (see README.md).
 8. A job's shares add up to exactly its cost, to the cent, and none is above its limit, however
    large the amounts. They're decided once, on the first request.
 9. Each budget gets back exactly what it paid toward an undone job, once, and its rows in the
@@ -61,6 +62,8 @@
   too. The Turkish "Işık" and "IŞIK" are two names, since the rules pair I with i.
 - A plan with alike names is refused for the first such pair among its homes, or else its
   installers, budgets or materials. A name that's repeated exactly is reported ahead of those.
+- That refusal gives each invisible character in the pair once, in the order that they appear, even
+  one that both names have.
 - Faults stop `--storm` after the last job is due to start, and any node that's down restarts then.
   Messages that are already held up still arrive late.
 - A restarted coordinator gives a turn to each unfinished job, started or not, in the plan's order.

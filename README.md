@@ -129,8 +129,13 @@ A plan is refused if two homes, two installers, two budgets or two materials in 
 either end, in the length or kind of a run of white space inside, or in whether an accented letter
 is typed as one character or two.
 
+**Invisible** characters are taken out before names are compared. They're those that Unicode calls
+default ignorable, such as the zero-width space, the soft hyphen and the joiners. The refusal gives
+each one that the two names have, in the form `U+200B`. A name with only invisible characters and
+white space is blank, and is refused.
+
 Any other difference makes two names, so these slips aren't caught: "Jose" and "José", "1 1 High St"
-and "11 High St", "Rd" and "Road", or a stray zero-width character. Names are printed as typed, and
+and "11 High St", or "Rd" and "Road". Names are printed as typed, invisible characters included, and
 a job's budgets, its materials and `--job` have to match exactly.
 
 ## How it works
@@ -183,8 +188,8 @@ a good plan is accepted, and that the results reach the nodes unchanged and for 
 only tested.
 
 - No plan is accepted in which two homes, installers, budgets or materials have the same name once
-  the names are tidied for comparing. That tidying removes just the differences in case, spacing and
-  how an accent is typed is only tested.
+  the names are tidied for comparing. That tidying removes just invisible characters and the
+  differences in case, spacing and how an accent is typed is only tested.
 - There's exactly one appointment for each listed day of each installer, and there are no others. So
   nobody is booked twice for one day, unless they're listed under two names that differ once tidied.
 - The appointments are in order of date, and a job may take exactly those from its `earliest` to its

@@ -12,11 +12,27 @@ type Funds = Money where it >= 0, "can't be negative"
 type Name = Text where is_printable(it), "must be one line of text, and not blank"
 
 fn is_printable(name: Str) -> Bool {
-  not name.is_blank() and not name.chars.any(char => char.is_unsafe_to_print())
+  not is_blank(name) and not name.chars.any(char => char.is_unsafe_to_print())
 }
 
-// Two names are alike if they have the same key. `name_key` alone keeps the white space inside.
-fn likeness(name: Str) -> Text { unicode.name_key(unicode.words(name).join(" ")) }
+// `Str.is_blank` knows only a few of the invisible characters.
+fn is_blank(name: Str) -> Bool {
+  name.chars.all(char => char.is_space() or unicode.is_default_ignorable(char))
+}
+
+// Two names are alike if they have the same key. The invisible characters go first, since one can
+// split a run of white space, or part a letter from its accent. `name_key` alone keeps the white
+// space inside.
+fn likeness(name: Str) -> Text {
+  var visible = ""
+  for char in name.chars {
+    if not unicode.is_default_ignorable(char) { visible.push_char(char) }
+  }
+
+  unicode.name_key(unicode.words(visible).join(" "))
+}
+
+fn code_point(char: Char) -> Text { "U+{Int(char).hex(4).upper_ascii()}" }
 
 spec fn has_none_alike(names: [Text]) -> Bool {
   every later in 0..names.size {
@@ -168,14 +184,19 @@ fn refuse_alike(kind: Str, names: [Text]) fails Mistake {
 
     key = likeness(name)
     if seen.get(key) is some(earlier) {
-      fail Mistake {
-        message: "the {kind} \"{names[earlier]}\" and \"{name}\" differ only in case, "
-          + "spacing or how an accent is typed",
-      }
+      fail Mistake { message: alike_message(kind, names[earlier], name) }
     }
 
     seen[key] = at
   }
+}
+
+fn alike_message(kind: Str, first: Str, second: Str) -> Text {
+  message = "the {kind} \"{first}\" and \"{second}\" differ only in case, "
+    + "spacing or how an accent is typed"
+  invisible = Set.of("{first}{second}".chars.filter(unicode.is_default_ignorable))
+  if invisible.is_empty() { return message }
+  "{message}, apart from invisible characters: {invisible.map(code_point).join(", ")}"
 }
 
 spec fn has_no_repeats(appointments: [Appointment]) -> Bool {
