@@ -315,6 +315,22 @@ test "a name with an invisible character runs, and is printed as typed" with sce
   })
 }
 
+test "an unprintable character in a name is given by its number" with scenarios {
+  with_tool(() => {
+    expect run_plan([job(`3 Birch Lane\u200e`)]) == CommandResult {
+      exit_code: 1,
+      stderr: "retrofit: plan.json: jobs[0].home: has an unprintable character, U+200E\n",
+    }
+
+    expect run_plan([job("3 Birch Lane")], calendars: `"Ben\tHill": ["2027-02-01"]`)
+      == CommandResult {
+        exit_code: 1,
+        stderr: "retrofit: plan.json: calendars.Ben\\tHill: "
+          + "its name has an unprintable character, U+0009\n",
+      }
+  })
+}
+
 test "other differences make two names, which are printed as typed" with scenarios {
   with_tool(() => {
     jobs = [
