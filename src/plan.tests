@@ -47,9 +47,8 @@ test "a job's budget and materials have to match exactly" {
     == "12 Alder Road: the stock doesn't list loft\u{ad} roll"
 }
 
-test "a blank or unprintable name is refused, whatever it names" {
-  // These are in JSON's escapes. U+200B has no width, and U+202E turns the line around.
-  name = each("", " ", `\u00a0`, `\u200b`, `a\tb`, `a\rb`, `\u001b[2J`, `a\u202eb`)
+// The mistake in the example if `name`, in JSON's escapes, is put in each place that takes a name.
+fn mistake_in_each_place(name: Str) -> Text {
   (before, named, after) = each(
     (`"home": `, "3 Birch Lane", ""),
     (`"budget": `, "County", ""),
@@ -59,8 +58,26 @@ test "a blank or unprintable name is refused, whatever it names" {
     ("", "Ben", ":"),
   )
 
-  expect mistake("{before}\"{named}\"{after}", "{before}\"{name}\"{after}")
-    .ends_with("must be one line of text, and not blank")
+  mistake("{before}\"{named}\"{after}", "{before}\"{name}\"{after}")
+}
+
+test "a blank name is refused as blank, whatever it names and even if it's unprintable" {
+  // U+200B has no width, U+00AD is a soft hyphen, and U+200E is a direction mark.
+  name = each("", " ", `\u00a0`, `\u200b`, `\u00ad`, `\t`, `\u200e`, ` \u200e\n`)
+  expect mistake_in_each_place(name).ends_with("must be one line of text, and not blank")
+}
+
+test "an unprintable name is refused for its first such character, whatever it names" {
+  (name, code) = each(
+    (`a\tb`, "0009"),
+    (`a\rb`, "000D"),
+    (`\u001b[2J`, "001B"),
+    (`\u0000`, "0000"),
+    (`a\u202eb`, "202E"),
+    (`a\u200b\u200f\n`, "200F"),
+  )
+
+  expect mistake_in_each_place(name).ends_with("has an unprintable character, U+{code}")
 }
 
 test "each mistake is named" {
@@ -78,7 +95,7 @@ test "each mistake is named" {
   expect mistake(`"loft roll": 40`, `"loft roll": -40`) == "stock.loft roll: must be at least 0"
   expect mistake("2027-02-05", "2027-01-05") == "jobs[0]: `earliest` is after `latest`"
   expect mistake("Alder Road", `Alder\nRoad`)
-    == "jobs[0].home: must be one line of text, and not blank"
+    == "jobs[0].home: has an unprintable character, U+000A"
   expect mistake(`"cost"`, `"price"`)
     == "jobs[0].price: line 10: the name at column 52 isn't allowed here"
 }
@@ -122,6 +139,8 @@ test "a job has either a budget or funding" {
 }
 
 test "each mistake in a job's funding is named" {
+  expect funding_mistake(`[{"budget": "County\u200e"}]`)
+    == "jobs[0].funding[0].budget: has an unprintable character, U+200E"
   expect funding_mistake("[]") == "jobs[0].funding: must list at least one budget"
   expect funding_mistake(`[{"percent": 5}]`) == "jobs[0].funding[0].budget: is needed"
   expect funding_mistake(`[{"budget": "County"}, {"budget": "county"}]`)
@@ -312,6 +331,45 @@ test "no invisible character makes a second name" {
 test "a name with nothing to see is blank" (kind: Kind, space: u8?, strays: Strays) {
   name = with_strays(space.map(way => Sign.space.typed(way)) else "", strays)
   expect refusal(kind, [name]).ends_with("must be one line of text, and not blank")
+}
+
+// Controls, line and paragraph separators, and direction marks.
+const unprintable_codes: List<Int> = [
+  0, 9, 10, 13, 0x1b, 0x7f, 0x85, 0x9f, 0x61c, 0x200e, 0x200f, 0x2028, 0x2029, 0x202a, 0x202e,
+  0x2066, 0x2069,
+]
+
+// What could be taken for the end of a name, or for an unprintable character. The last is longer
+// than an error's path.
+const decoys: List<Text> = ["\"", "\\", `\t`, `\u200e`, "\": \"", "é", "\u{200c}", "x".repeat(120)]
+
+fn decoy_text(picks: [u8]) -> Text { picks.map(pick => decoys[Int(pick) % decoys.size]).join("") }
+
+fn unprintable_char(pick: u8) -> Char {
+  char_at(unprintable_codes[Int(pick) % unprintable_codes.size])
+}
+
+// A name as it's written between JSON's quotes.
+fn escaped(name: Str) -> Text {
+  quoted = json.quote(name)
+  quoted[1..quoted.size - 1]
+}
+
+test "staff are told the first character to take out, whatever is around it" (
+  kind: Kind,
+  around: [[u8; 2]; 3],
+  picks: [u8; 3],
+) {
+  [first, second, third] = picks.map(unprintable_char) else never
+  names = [
+    "A{decoy_text(around[0])}",
+    "B{decoy_text(around[1])}{first}{decoy_text(around[2])}{second}",
+    "C{third}",
+  ]
+
+  message = refusal(kind, names.map(escaped))
+  expect message.starts_with(["jobs[1].home: ", "calendars.B", "budgets.B", "stock.B"][Int(kind)])
+  expect named_in(message) == [first]
 }
 
 test "a home that's repeated exactly is named as that, even after one that's only alike" {
