@@ -56,6 +56,8 @@
 - A plan is refused if it has an unknown field, a negative amount, a blank or unprintable name, two
   jobs for one home, a date twice in one calendar, a job whose `earliest` is after its `latest`, or
   a job that names a budget or material that isn't listed.
+- A name that's both blank and unprintable, such as a lone tab or direction mark, is refused as
+  blank. A tab or a line break that isn't escaped is a syntax error in the JSON, at its byte.
 - A `null` is a bad value, and never stands for a field that's left out. A `percent` is written with
   no point, so 50.0 is refused.
 - Case in names follows Unicode's default rules. "Straße" is alike to "STRASSE", and so to "Strasse"

@@ -9,10 +9,12 @@ pub type Money = Decimal(2)
 type Funds = Money where it >= 0, "can't be negative"
 
 // Names are printed in the history, where a line break could pass for another event.
-type Name = Text where is_printable(it), "must be one line of text, and not blank"
+type Name = Text
+  where not is_blank(it), "must be one line of text, and not blank",
+    first_unprintable(it) is none, "has an unprintable character"
 
-fn is_printable(name: Str) -> Bool {
-  not is_blank(name) and not name.chars.any(char => char.is_unsafe_to_print())
+fn first_unprintable(name: Str) -> Char? {
+  name.chars.first_where(char => char.is_unsafe_to_print())
 }
 
 // `Str.is_blank` knows only a few of the invisible characters.
@@ -140,7 +142,7 @@ pub fn parse(source: [u8]) -> Plan fails Mistake {
   }
 
   file = json.decode_strict<PlanFile>(source) catch e {
-    fail Mistake { message: if e.path == "" { "{e.reason}" } else { "{e.path}: {e.reason}" } }
+    fail Mistake { message: explain(e, source) }
   }
 
   budgets = file.budgets.keys()
@@ -172,6 +174,37 @@ pub fn parse(source: [u8]) -> Plan fails Mistake {
       installer: List.filled(appointments.size, Amount(1)),
     },
   }
+}
+
+fn explain(error: json.Error, source: [u8]) -> Text {
+  var reason = "{error.reason}"
+
+  // A `where` has a fixed message, and a path cuts a long key short. So the name is read again.
+  if reason.ends_with("has an unprintable character") {
+    value_at = error.offset else panic("the reader says which value it refused")
+    is_key = reason.starts_with("its name")
+    name = last_string_before(source, if is_key { value_at } else { value_at + 1 })
+    char = first_unprintable(name) else panic("that's the name that was refused")
+    reason.add(", {code_point(char)}")
+  }
+
+  if error.path == "" { reason } else { "{error.path}: {reason}" }
+}
+
+// The last JSON string that starts before `end`. The reader must have got past it.
+fn last_string_before(source: [u8], end: Int) -> Text {
+  var start = 0, at = 0
+  while at < end and source[at..end].find('"') is some(gap) {
+    start = at + gap
+    at = start + 1
+    while source[at] != '"' {
+      at += if source[at] == '\\' { 2 } else { 1 }
+    }
+
+    at += 1
+  }
+
+  json.unquote(source[start..at].utf8_lossy()) else panic("the reader has read this string")
 }
 
 fn refuse_alike(kind: Str, names: [Text]) fails Mistake {

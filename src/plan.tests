@@ -184,6 +184,19 @@ test "a damaged plan is read or refused, and never panics" (position: u16, new_b
   expect plan.homes.size == plan.needs.size
 }
 
+test "so is one with an unprintable name, whichever byte is damaged" {
+  name = each(`"Ben":`, `"12 Alder Road"`)
+  whole = winter.replace(name, name.replace("e", `\t`))
+  for at in 0..whole.size {
+    expect parse(whole[..at]) fails Mistake { .. }
+    for byte in "\"\\:}".bytes {
+      var source = copy whole
+      source[at] = byte
+      _ = parse(source) catch _ {}
+    }
+  }
+}
+
 type Kind = homes | installers | budgets | materials
 
 // A plan that lists these names, for one kind of thing.
