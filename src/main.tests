@@ -372,6 +372,37 @@ test "other differences make two names, which are printed as typed" with scenari
   })
 }
 
+test "installers with no free days come last in the report, in the plan's order" with scenarios {
+  with_tool(() => {
+    calendars = `"Warm Homes Cooperative": [], "Ben": ["2027-02-02", "2027-02-03"], `
+      + `"Cy": [], "Ana": ["2027-02-01"]`
+    expect run_plan([job("3 Birch Lane")], calendars: calendars) == CommandResult {
+      stdout: """
+        3 Birch Lane: booked
+          money      holds 4,000.00 from County
+          materials  holds 10 loft roll
+          installer  holds Ana on 2027-02-01
+
+        Budget                   Supplied      Held      Left
+        County                  10,000.00  4,000.00  6,000.00
+
+        Material                 Supplied      Held      Left
+        loft roll                      40        10        30
+
+        Installer's days         Supplied      Held      Left
+        Ana                             1         1         0
+        Ben                             2         0         2
+        Warm Homes Cooperative          0         0         0
+        Cy                              0         0         0
+
+        Settled after 352ms, with 1 job booked and 0 undone.
+        6 messages sent, 0 lost, 0 repeated. 0 crashes.
+
+        """,
+    }
+  })
+}
+
 test "--job has to match exactly" with scenarios {
   with_tool(() => {
     expect run_command(`winter --job "3 birch lane"`)
