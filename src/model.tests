@@ -245,22 +245,30 @@ fn entry(lines: [Text], job: Int) -> List<Text> {
   ["{outcome}"] + lines[4 * job + 1..4 * job + 4]
 }
 
+// Whatever the plan lists has exactly one row, and there are no others.
 fn expect_balances(lines: [Text], supplied: Books, left: Books) {
+  var rows: List<Text> = ["Budget Supplied Held Left"]
   for at in 0..3 {
     (cents, spare_cents) = (supplied.cents[at], left.cents[at])
-    expect lines.has("{budget_names[at]} 0.0{cents} 0.0{cents - spare_cents} 0.0{spare_cents}")
+    rows.push("{budget_names[at]} 0.0{cents} 0.0{cents - spare_cents} 0.0{spare_cents}")
   }
 
+  rows += ["", "Material Supplied Held Left"]
   for at in 0..2 {
     (units, spare_units) = (supplied.stock[at], left.stock[at])
-    expect lines.has("{material_names[at]} {units} {units - spare_units} {spare_units}")
+    rows.push("{material_names[at]} {units} {units - spare_units} {spare_units}")
   }
 
-  for at, name in installer_names {
+  // Installers go by their first free day, with those who have none last. Ties stay as listed.
+  rows += ["", "Installer's days Supplied Held Left"]
+  for at in [0, 1, 2].sorted_by(at => supplied.is_taken[at].find(false) else 3) {
     days = supplied.is_taken[at].count(is_taken => not is_taken)
     spare = left.is_taken[at].count(is_taken => not is_taken)
-    expect lines.has("{name} {days} {days - spare} {spare}") == (days > 0)
+    rows.push("{installer_names[at]} {days} {days - spare} {spare}")
   }
+
+  start = lines.find(rows[0]) else panic("the report has its tables")
+  expect lines[start..lines.size - 3] == rows
 }
 
 // The statement that staff would draw up from the report.
