@@ -30,6 +30,7 @@
 10. Money that rounding leaves in a budget stays there for other homes, and an undone job gives back
     just what it took.
 11. A plan with no `round_to` prints just what it did before there was rounding, as fast.
+12. Every installer has exactly one row in the report's table.
 
 ## Other rules
 - Jobs start in the plan's order, `--gap` apart, and overlap. Scarce supplies go to whichever
@@ -77,6 +78,8 @@
 - An answer that comes for a job that's waiting for its turn moves it on at once, and that turn then
   passes with nothing sent.
 - A coordinator that restarts counts its tries from the start again. Waiting for a turn uses none.
+- The report lists installers by their first free day, and in the plan's order if that's the same.
+  Those with no free days come last, in the plan's order, with 0, 0 and 0.
 - The report counts a message as lost if the network dropped it, or it reached a node that was down.
   A repeated message counts once, if either copy or both did.
 - The statement puts a field in double quotes only if it has a comma or a double quote, and doubles

@@ -100,12 +100,14 @@ fn Source.terms(self, cost: Amount) -> Terms {
 
 pub data Appointment { date: time.Date, installer: Text }
 
-// `homes` and `needs` are indexed by JobId, and the other lists by Item.
+// `homes` and `needs` are indexed by JobId. `installers` is in the plan's order, and has those with
+// no appointments too. The other lists are indexed by Item.
 pub data Plan {
   homes: List<Text>,
   needs: List<ByStep<Need>>,
   budgets: List<Text>,
   materials: List<Text>,
+  installers: List<Text>,
   appointments: List<Appointment>,
   supplies: ByStep<List<Amount>>,
 }
@@ -147,6 +149,7 @@ pub fn parse(source: [u8]) -> Plan fails Mistake {
 
   budgets = file.budgets.keys()
   materials = file.stock.keys()
+  installers = file.calendars.keys()
   appointments = list_appointments(file.calendars)
   catalog = Catalog { budgets: numbered(budgets), materials: numbered(materials), appointments }
 
@@ -158,7 +161,7 @@ pub fn parse(source: [u8]) -> Plan fails Mistake {
   }
 
   refuse_alike("homes", homes.keys())
-  refuse_alike("installers", file.calendars.keys())
+  refuse_alike("installers", installers)
   refuse_alike("budgets", budgets)
   refuse_alike("materials", materials)
 
@@ -167,6 +170,7 @@ pub fn parse(source: [u8]) -> Plan fails Mistake {
     needs: file.jobs.map(job => catalog.needs_of(job)),
     budgets: budgets.map(name => "{name}"),
     materials: materials.map(name => "{name}"),
+    installers: installers.map(name => "{name}"),
     appointments,
     supplies: ByStep {
       money: file.budgets.values().map(funds => Amount(funds.units)),

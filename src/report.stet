@@ -40,17 +40,29 @@ pub fn one_job(given: Plan, nodes: Cluster, job: JobId) -> Text {
 type Balance { supplied: Int = 0, held: Int = 0, left: Int = 0 }
 
 fn balances(given: Plan, nodes: Cluster) -> Text {
-  installers = given.appointments.map(appointment => appointment.installer)
-  rows = balance_rows("Budget", given.budgets, nodes.owners.money, wording.money)
+  budgets = tally(given.budgets, nodes.owners.money)
+  materials = tally(given.materials, nodes.owners.materials)
+  days = days_by_installer(given, nodes.owners.installer)
+  rows = balance_rows("Budget", budgets, wording.money)
     + [[]]
-    + balance_rows("Material", given.materials, nodes.owners.materials, n => n.with_commas())
+    + balance_rows("Material", materials, n => n.with_commas())
     + [[]]
-    + balance_rows("Installer's days", installers, nodes.owners.installer, n => n.with_commas())
+    + balance_rows("Installer's days", days, n => n.with_commas())
   unicode.format_table(rows, [:left, :right, :right, :right])
 }
 
-// `names` has one for each of the node's Items. Items with the same name share a row.
-fn balance_rows(title: Str, names: [Text], node: Owner, show: fn(Int) -> Text) -> List<List<Text>> {
+// In order of their first day, and then those who have none.
+fn days_by_installer(given: Plan, scheduler: Owner) -> Map<Text, Balance> {
+  var days = tally(given.appointments.map(appointment => appointment.installer), scheduler)
+  for installer in given.installers {
+    if not days.has(installer) { days[installer] = Balance {} }
+  }
+
+  days
+}
+
+// `names` has one for each of the node's Items. Items with the same name share a Balance.
+fn tally(names: [Text], node: Owner) -> Map<Text, Balance> {
   var by_name = Map<Text, Balance>()
   for item, name in names {
     edit balance = by_name.get_or_insert(name, Balance {})
@@ -63,6 +75,14 @@ fn balance_rows(title: Str, names: [Text], node: Owner, show: fn(Int) -> Text) -
     for item, amount in bundle { by_name[names[item]].held += amount }
   }
 
+  by_name
+}
+
+fn balance_rows(
+  title: Str,
+  by_name: Map<Text, Balance>,
+  show: fn(Int) -> Text,
+) -> List<List<Text>> {
   var rows: List<List<Text>> = [[title, "Supplied", "Held", "Left"]]
   for name, balance in by_name {
     rows.push([name, show(balance.supplied), show(balance.held), show(balance.left)])
