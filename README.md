@@ -208,6 +208,12 @@ This is proved of the statement's rows, before they're written out (src/statemen
   that jobs hold of it. That the report prints the same total as Held is only tested, and so are the
   rows' order, names, dates and quoting.
 
+This is proved of the report's table of installers, before it's written out (src/plan.stet and
+src/report.stet).
+
+- Every installer in the plan has exactly one entry, even with no free days. That each entry is
+  printed as one row is only tested, and so are the rows' order and numbers.
+
 The proofs are about calls that return, so they don't rule out a panic. They take a save to be all
 or nothing, and treat a job's progress as saved as soon as the coordinator changes it.
 

@@ -143,6 +143,11 @@ pub fn parse(source: [u8]) -> Plan fails Mistake {
     }
   }
 
+  // No installer is dropped for having no free days.
+  claim if succeeds {
+    result.installers == json.decode_strict<PlanFile>(source).calendars.keys()
+  }
+
   file = json.decode_strict<PlanFile>(source) catch e {
     fail Mistake { message: explain(e, source) }
   }

@@ -53,6 +53,9 @@ fn balances(given: Plan, nodes: Cluster) -> Text {
 
 // In order of their first day, and then those who have none.
 fn days_by_installer(given: Plan, scheduler: Owner) -> Map<Text, Balance> {
+  // A Map has each name once, so each installer gets exactly one row.
+  claim every installer in given.installers { result.has(installer) }
+
   var days = tally(given.appointments.map(appointment => appointment.installer), scheduler)
   for installer in given.installers {
     if not days.has(installer) { days[installer] = Balance {} }
