@@ -57,8 +57,9 @@ a formula.
 The program exits with 0 after a run, even if jobs were undone, 1 for a mistake in the plan, 2
 for a wrong option or a file that can't be read, and 3 if output was lost.
 
-With the default options, 10,000 jobs take under a second, and 50,000 about ten seconds, since each
-restart reads all that its node saved.
+With the default options and small orders, 10,000 jobs take under a second, and 50,000 about ten
+seconds, since each restart reads all that its node saved. Large orders are slower: with 20
+materials each, 50,000 jobs took over twice as long as with one.
 
 Every retry is simulated and kept, which takes about 80 KB for each hour that a job waits. So a long
 outage can use up the memory: 1,000 jobs with `--loss 100 --crash 0 --storm 24h` take 2 GB, and
@@ -68,6 +69,9 @@ outage can use up the memory: 1,000 jobs with `--loss 100 --crash 0 --storm 24h`
 With the default options and supplies for every job, on average over nine in ten then finish before
 the storm ends. It has little time to spare, though. With a shorter `--gap`, harsher faults or
 thousands of jobs to undo, a backlog builds up and clears after the storm.
+
+**A longer `--gap` isn't safer.** It can undo more jobs. Of 6,000 well-supplied jobs, in 20 seasons
+of 300, 69 were undone for want of an answer with `--gap 1m`, and 2 with the default.
 
 ## The plan
 
@@ -86,6 +90,11 @@ thousands of jobs to undo, a backlog builds up and clears after the storm.
 
 A calendar lists the days that an installer is free. A job takes one whole day, the first that's
 free from `earliest` to `latest`.
+
+**Where days are scarce, list the jobs in order of `latest`,** soonest first. Otherwise a home with
+flexible dates can take a later home's only day. In seasons of 300 homes with just enough days,
+about 21 were refused an installer under the default faults, and about 4 with the jobs in that
+order. Jobs start in the plan's order, so it also tends to decide who gets scarce money and stock.
 
 In place of `budget`, a job may give `funding`, a list of budgets in the order that they pay. Here
 the utility pays half, up to 1,500, and the county pays the rest:
