@@ -1,12 +1,7 @@
 # Notes
 
 ## Open questions about the spec
-- **Should a job be refused when only rounding leaves it short?** Say that a job costs 2,750.50, the
-  utility pays half in hundreds, and the county has 1,400.00 left. Rounded as the ticket says, the
-  shares come to 2,700.00, though the two budgets can cover the cost. A `round_to` on the last entry
-  can do the same. Refusing would break rule 4, and paying less would break rule 8. So the job gets
-  its money, and the utility's share isn't rounded: it's 1,375.25. A funder can therefore still see
-  an odd amount. To refuse such a job instead, the owner would have to change rule 4.
+None.
 
 ## What must always hold
 1. Once the network settles, every job holds its money, its materials and its appointment, or it
@@ -29,7 +24,7 @@
    statement add up to its Held in the report.
 10. Money that rounding leaves in a budget stays there for other homes, and an undone job gives back
     just what it took.
-11. A plan with no `round_to` prints just what it did before there was rounding, as fast.
+11. Rounding changes neither the output nor the speed of a plan with no `round_to`.
 12. Every installer has exactly one row in the report's table.
 
 ## Other rules
@@ -47,6 +42,9 @@
 - A share is rounded down to a multiple of its `round_to`, unless the budgets after it couldn't then
   pay the rest, within their limits. Such a share isn't rounded at all, even if it's below
   `round_to`. Each entry is judged at its own turn, so the job's other shares may still be rounded.
+- So a job that only rounding leaves short gets its grant. That share stays unrounded, and nothing
+  in the output marks it, so a funder can see an odd amount.
+- Rounding may leave less for a later home, since the budgets after a rounded share pay more.
 - Requests and refusals show no rounding.
 - For a job with `funding`, the history and the report give budgets in the list's order. A request
   names them all, and a refusal gives every share, even if the list has one entry. Elsewhere only
