@@ -140,15 +140,15 @@ is typed as one character or two.
 
 **Invisible** characters are taken out before names are compared. They're those that Unicode calls
 default ignorable, such as the zero-width space, the soft hyphen and the joiners. The refusal gives
-each one that the two names have, in the form `U+200B`. A name with only invisible characters and
-white space is blank, and is refused.
-
-So is a name with an **unprintable** character, such as a tab, a line break or a direction mark. The
-message gives the first, as in `jobs[0].home: has an unprintable character, U+200E`.
+each one that the two names have, in the form `U+200B`.
 
 Any other difference makes two names, so these slips aren't caught: "Jose" and "José", "1 1 High St"
 and "11 High St", or "Rd" and "Road". Names are printed as typed, invisible characters included, and
 a job's budgets, its materials and `--job` have to match exactly.
+
+A name with only invisible characters and white space is **blank**, and is refused. So is one with
+an **unprintable** character, such as a tab, a line break or a direction mark. Unless the name is
+blank too, the message gives the first, as in `jobs[0].home: has an unprintable character, U+200E`.
 
 ## How it works
 
