@@ -1,31 +1,26 @@
 # Notes
 
-## Open questions about the spec
-None.
-
 ## What must always hold
 1. Once the network settles, every job holds its money, its materials and its appointment, or it
    holds none of them.
-2. What an undone job held comes back exactly once. Nothing is lost or made up: what's left and what
-   jobs hold add up to what was supplied.
+2. An undone job gives back exactly what it took, once, to the budget, stock or calendar that it
+   came from. Nothing is lost or made up: what's left and what jobs hold add up to what was
+   supplied. So money that rounding leaves in a budget stays there for other homes.
 3. A cancellation that arrives ahead of its request is remembered, even through a crash, and the
    late request takes nothing.
 4. Unless it was canceled first, a job gets its money just when what's left in its budgets, within
    their limits, can cover it. `round_to` isn't a limit, and has no say in that. Nor is stock
    oversold, or an installer booked twice for one day.
-5. A repeated message changes nothing, so no job is charged twice.
+5. A repeated message changes nothing. So no job is charged twice, and its shares are decided once,
+   on the first request.
 6. However often the coordinator crashes, it forgets no job. Once the faults stop, every job
    finishes.
 7. No plan that runs has two homes, installers, budgets or materials whose names are alike, once
    their invisible characters are taken out (see README.md).
 8. A job's shares add up to exactly its cost, to the cent, and none is above its limit, however
-   large the amounts. They're decided once, on the first request.
-9. Each budget gets back exactly what it paid toward an undone job, once, and its rows in the
-   statement add up to its Held in the report.
-10. Money that rounding leaves in a budget stays there for other homes, and an undone job gives back
-    just what it took.
-11. Rounding changes neither the output nor the speed of a plan with no `round_to`.
-12. Every installer has exactly one row in the report's table.
+   large the amounts.
+9. A budget's rows in the statement add up to its Held in the report.
+10. Every installer has exactly one row in the report's table.
 
 ## Other rules
 - Jobs start in the plan's order, `--gap` apart, and overlap. Scarce supplies go to whichever
@@ -35,28 +30,24 @@ None.
 - A step fails if its node doesn't answer within `--tries`. It's canceled along with the earlier
   ones, since its request may still arrive. So a bad network can undo a job that there was money
   for.
-- The longest wait for an answer is 8 seconds, however long an outage lasts.
 - A `--gap` is refused if the last job would start after 30,000 years, near the end of the clock.
   Any run is refused, with exit code 2, if a message, timer or restart falls due after 36,000 years.
-- A job's shares are reserved together or not at all, and so are its materials.
-- A share is rounded down to a multiple of its `round_to`, unless the budgets after it couldn't then
-  pay the rest, within their limits. Such a share isn't rounded at all, even if it's below
-  `round_to`. Each entry is judged at its own turn, so the job's other shares may still be rounded.
-- So a job that only rounding leaves short gets its grant. That share stays unrounded, and nothing
-  in the output marks it, so a funder can see an odd amount.
-- Rounding may leave less for a later home, since the budgets after a rounded share pay more.
-- Requests and refusals show no rounding.
+- A job's materials are reserved together or not at all.
+- If rounding a share would leave its job short, it isn't rounded at all, even if it's below
+  `round_to`. Nothing in the output marks it, so a funder can see an odd amount. Each entry is
+  judged at its own turn, so the job's other shares may still be rounded.
 - For a job with `funding`, the history and the report give budgets in the list's order. A request
   names them all, and a refusal gives every share, even if the list has one entry. Elsewhere only
   shares above zero appear, or `0.00 from` the first budget if the job costs nothing.
 - A job may cost nothing or need no materials. It still takes all three steps.
 - If several installers are free on the earliest day, the one listed first gets the job.
 - Money has two decimal places and no currency.
-- A plan is refused if it has an unknown field, a negative amount, a blank or unprintable name, two
-  jobs for one home, a date twice in one calendar, a job whose `earliest` is after its `latest`, or
-  a job that names a budget or material that isn't listed.
-- A name that's both blank and unprintable, such as a lone tab or direction mark, is refused as
-  blank. A tab or a line break that isn't escaped is a syntax error in the JSON, at its byte.
+- A plan is refused if it has an unknown field, a negative amount, two jobs for one home, a date
+  twice in one calendar, a job whose `earliest` is after its `latest`, or a job that names a budget
+  or material that isn't listed.
+- A job's budget, its material or a `--job` that doesn't match exactly is reported as not in the
+  plan, with no hint, even if the difference is invisible.
+- A tab or a line break that isn't escaped is a syntax error in the JSON, at its byte.
 - A `null` is a bad value, and never stands for a field that's left out. A `percent` is written with
   no point, so 50.0 is refused.
 - Case in names follows Unicode's default rules. "Straße" is alike to "STRASSE", and so to "Strasse"
@@ -82,5 +73,3 @@ None.
   A repeated message counts once, if either copy or both did.
 - The statement puts a field in double quotes only if it has a comma or a double quote, and doubles
   its double quotes. Lines end with a line feed. With no rows, the header is printed alone.
-- The statement keeps names as typed, even one that a spreadsheet may take for a formula, since
-  funders match them with their own records.

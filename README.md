@@ -51,8 +51,8 @@ It can't be used with `--history`, `--messages` or `--job`.
     County,9 Fern Court,1850.00,Ben,2027-02-10
     Winter fund,3 Birch Lane,2750.50,Ana,2027-02-03
 
-Names are written as typed, so a spreadsheet may take one that starts with `=`, `+`, `-` or `@` for
-a formula.
+Names are written as typed, since funders match them with their own records. So a spreadsheet may
+take one that starts with `=`, `+`, `-` or `@` for a formula.
 
 The program exits with 0 after a run, even if jobs were undone, 1 for a mistake in the plan, 2
 for a wrong option or a file that can't be read, and 3 if output was lost.
@@ -128,8 +128,8 @@ For a job that costs 2,750.50, the utility pays 1,300.00 and the county 1,450.50
 `round_to` becomes zero. Requests and refusals show no rounding.
 
 **A job is never refused because of its own rounding.** If the budgets after an entry couldn't pay
-the rest, that entry's share isn't rounded. So if the county had only 1,400.00 left, each would pay
-1,375.25. For the same reason, `round_to` on the last entry changes nothing.
+the rest within their limits, that entry's share isn't rounded. So if the county had only 1,400.00
+left, each would pay 1,375.25. For the same reason, `round_to` on the last entry changes nothing.
 
 Rounding can still cost another home its grant. The county pays more, so it may run out sooner.
 
@@ -147,17 +147,19 @@ and "11 High St", or "Rd" and "Road". Names are printed as typed, invisible char
 a job's budgets, its materials and `--job` have to match exactly.
 
 A name with only invisible characters and white space is **blank**, and is refused. So is one with
-an **unprintable** character, such as a tab, a line break or a direction mark. Unless the name is
-blank too, the message gives the first, as in `jobs[0].home: has an unprintable character, U+200E`.
+an **unprintable** character, such as a tab, a line break or a direction mark. The message gives the
+first, as in `jobs[0].home: has an unprintable character, U+200E`. A name that's both, such as a
+lone tab, is refused as blank.
 
 ## How it works
 
 - **The grant office, depot and scheduler** (src/owner.stet) save one record for each job before
   they answer, and never delete it. After a crash they work out what's left from those records.
 - **The coordinator** (src/coordinator.stet) saves each job's phase before it sends an order. It
-  waits 1, 2, 4 and then 8 seconds for an answer. It gives up on a request after `--tries` tries,
-  and never on a cancellation. A crash loses its timers, so it sends each open order again, in
-  the plan's order and 50 ms apart. NOTES.md has the exact pace.
+  waits 1, 2 and 4 seconds for an answer, and then 8 each time, however long an outage lasts. It
+  gives up on a request after `--tries` tries, and never on a cancellation. A crash loses its
+  timers, so it sends each open order again, in the plan's order and 50 ms apart. NOTES.md has the
+  exact pace.
 - **The simulation** (src/simulation.stet) can crash a node before it saves, between saving and
   sending, or after both. It assumes that a save is all or nothing, and that messages aren't
   garbled.
