@@ -47,7 +47,8 @@
   or material that isn't listed.
 - A job's budget, its material or a `--job` that doesn't match exactly is reported as not in the
   plan, with no hint, even if the difference is invisible.
-- A tab or a line break that isn't escaped is a syntax error in the JSON, at its byte.
+- A tab or a line break that isn't escaped is a syntax error in the JSON, at its byte. Past the
+  file's first line, that place is given as a line and a column.
 - A `null` is a bad value, and never stands for a field that's left out. A `percent` is written with
   no point, so 50.0 is refused.
 - Case in names follows Unicode's default rules. "Straße" is alike to "STRASSE", and so to "Strasse"

@@ -331,6 +331,26 @@ test "an unprintable character in a name is given by its number" with scenarios 
   })
 }
 
+test "an unprintable key is given by its number, even if its value is a string" with scenarios {
+  with_tool(() => {
+    calendars = each(`"Ben\u200e": "2027-02-01"`, `"Ben\u200e":"2027-02-01\t"`)
+    expect run_plan([job("3 Birch Lane")], calendars: calendars) == CommandResult {
+      exit_code: 1,
+      stderr: "retrofit: plan.json: calendars.Ben\\u200e: "
+        + "its name has an unprintable character, U+200E\n",
+    }
+  })
+}
+
+test "a home with only invisible characters and spaces is refused as blank" with scenarios {
+  with_tool(() => {
+    expect run_plan([job(`\u3164 \u00ad`)]) == CommandResult {
+      exit_code: 1,
+      stderr: "retrofit: plan.json: jobs[0].home: must be one line of text, and not blank\n",
+    }
+  })
+}
+
 test "other differences make two names, which are printed as typed" with scenarios {
   with_tool(() => {
     jobs = [

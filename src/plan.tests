@@ -80,6 +80,23 @@ test "an unprintable name is refused for its first such character, whatever it n
   expect mistake_in_each_place(name).ends_with("has an unprintable character, U+{code}")
 }
 
+test "an unprintable character outside a name isn't given by its number" {
+  (from, to) = each(("2027-02-05", `2027-02-05\t`), (`"cost"`, `"cost\t"`), ("4200.00", `"1\t"`))
+  message = mistake(from, to)
+  expect message.starts_with("jobs[0].") and not message.contains("U+")
+}
+
+test "a tab or a line break that isn't escaped is a syntax error, whose place is given" {
+  raw = each("\t", "\n")
+  expect mistake("Alder Road", "Alder{raw}Road")
+    == "must be JSON, but has a syntax error at line 10, column 24"
+
+  one_line = winter.replace("\n", " ").replace("Alder Road", "Alder{raw}Road")
+  expect parse(one_line) fails Mistake {
+    message: "must be JSON, but has a syntax error at byte 277",
+  }
+}
+
 test "each mistake is named" {
   expect mistake("3 Birch Lane", "7 Dale View") == "there are two jobs for 7 Dale View"
   expect mistake(`"County":`, `"City":`) == "12 Alder Road: there's no budget named County"
