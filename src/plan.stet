@@ -2,45 +2,12 @@
 // nodes.
 import json { Json }
 import time
-import unicode
+import ./mistake { Mistake }
+import ./names { Name, has_none_alike, likeness, refuse_alike }
 import ./protocol { Amount, Bundle, ByStep, Item, Need, Payers, Terms }
 
 pub type Money = Decimal(2)
 type Funds = Money where it >= 0, "can't be negative"
-
-// Names are printed in the history, where a line break could pass for another event.
-type Name = Text
-  where not is_blank(it), "must be one line of text, and not blank",
-    first_unprintable(it) is none, "has an unprintable character"
-
-fn first_unprintable(name: Str) -> Char? {
-  name.chars.first_where(char => char.is_unsafe_to_print())
-}
-
-// `Str.is_blank` knows only a few of the invisible characters.
-fn is_blank(name: Str) -> Bool {
-  name.chars.all(char => char.is_space() or unicode.is_default_ignorable(char))
-}
-
-// Two names are alike if they have the same key. The invisible characters go first, since one can
-// split a run of white space, or part a letter from its accent. `name_key` alone keeps the white
-// space inside.
-fn likeness(name: Str) -> Text {
-  var visible = ""
-  for char in name.chars {
-    if not unicode.is_default_ignorable(char) { visible.push_char(char) }
-  }
-
-  unicode.name_key(unicode.words(visible).join(" "))
-}
-
-fn code_point(char: Char) -> Text { "U+{Int(char).hex(4).upper_ascii()}" }
-
-spec fn has_none_alike(names: [Text]) -> Bool {
-  every later in 0..names.size {
-    every earlier in 0..later { likeness(names[earlier]) != likeness(names[later]) }
-  }
-}
 
 data PlanFile is Json {
   budgets: Map<Name, Funds>,
@@ -112,9 +79,7 @@ pub data Plan {
   supplies: ByStep<List<Amount>>,
 }
 
-pub data Mistake { message: Text }
-
-pub fn parse(source: [u8]) -> Plan fails Mistake {
+pub fn parse(bytes: [u8]) -> Plan fails Mistake {
   // Each day of each installer is supplied just once, so it can't be booked twice.
   claim if succeeds {
     has_no_repeats(result.appointments)
@@ -131,7 +96,7 @@ pub fn parse(source: [u8]) -> Plan fails Mistake {
 
   // Nor is an installer listed under two, even with an empty calendar.
   claim if succeeds {
-    has_none_alike(json.decode_strict<PlanFile>(source).calendars.keys())
+    has_none_alike(json.decode_strict<PlanFile>(bytes).calendars.keys())
   }
 
   // So however it's spelled, nobody has two appointments on one day.
@@ -145,11 +110,11 @@ pub fn parse(source: [u8]) -> Plan fails Mistake {
 
   // No installer is dropped for having no free days.
   claim if succeeds {
-    result.installers == json.decode_strict<PlanFile>(source).calendars.keys()
+    result.installers == json.decode_strict<PlanFile>(bytes).calendars.keys()
   }
 
-  file = json.decode_strict<PlanFile>(source) catch e {
-    fail Mistake { message: explain(e, source) }
+  file = json.decode_strict<PlanFile>(bytes) catch e {
+    fail Mistake { message: mistake.explain(e, bytes) }
   }
 
   budgets = file.budgets.keys()
@@ -165,10 +130,14 @@ pub fn parse(source: [u8]) -> Plan fails Mistake {
     }
   }
 
-  refuse_alike("homes", homes.keys())
-  refuse_alike("installers", installers)
-  refuse_alike("budgets", budgets)
-  refuse_alike("materials", materials)
+  {
+    refuse_alike("homes", homes.keys())
+    refuse_alike("installers", installers)
+    refuse_alike("budgets", budgets)
+    refuse_alike("materials", materials)
+  } catch pair {
+    fail mistake.from_alike(pair)
+  }
 
   Plan {
     homes: homes.keys(),
@@ -183,62 +152,6 @@ pub fn parse(source: [u8]) -> Plan fails Mistake {
       installer: List.filled(appointments.size, Amount(1)),
     },
   }
-}
-
-fn explain(error: json.Error, source: [u8]) -> Text {
-  var reason = "{error.reason}"
-
-  // A `where` has a fixed message, and a path cuts a long key short. So the name is read again.
-  if reason.ends_with("has an unprintable character") {
-    value_at = error.offset else panic("the reader says which value it refused")
-    is_key = reason.starts_with("its name")
-    name = last_string_before(source, if is_key { value_at } else { value_at + 1 })
-    char = first_unprintable(name) else panic("that's the name that was refused")
-    reason.add(", {code_point(char)}")
-  }
-
-  if error.path == "" { reason } else { "{error.path}: {reason}" }
-}
-
-// The last JSON string that starts before `end`. The reader must have got past it.
-fn last_string_before(source: [u8], end: Int) -> Text {
-  var start = 0, at = 0
-  while at < end and source[at..end].find('"') is some(gap) {
-    start = at + gap
-    at = start + 1
-    while source[at] != '"' {
-      at += if source[at] == '\\' { 2 } else { 1 }
-    }
-
-    at += 1
-  }
-
-  json.unquote(source[start..at].utf8_lossy()) else panic("the reader has read this string")
-}
-
-fn refuse_alike(kind: Str, names: [Text]) fails Mistake {
-  claim succeeds == has_none_alike(names)
-
-  var seen = Map<Text, Size>()
-  for at, name in names {
-    invariant every earlier in 0..at { seen.has(likeness(names[earlier])) }
-    invariant every key, earlier in seen { earlier < at and likeness(names[earlier]) == key }
-
-    key = likeness(name)
-    if seen.get(key) is some(earlier) {
-      fail Mistake { message: alike_message(kind, names[earlier], name) }
-    }
-
-    seen[key] = at
-  }
-}
-
-fn alike_message(kind: Str, first: Str, second: Str) -> Text {
-  message = "the {kind} \"{first}\" and \"{second}\" differ only in case, "
-    + "spacing or how an accent is typed"
-  invisible = Set.of("{first}{second}".chars.filter(unicode.is_default_ignorable))
-  if invisible.is_empty() { return message }
-  "{message}, apart from invisible characters: {invisible.map(code_point).join(", ")}"
 }
 
 spec fn has_no_repeats(appointments: [Appointment]) -> Bool {
