@@ -113,9 +113,7 @@ pub fn parse(bytes: [u8]) -> Plan fails Mistake {
     result.installers == json.decode_strict<PlanFile>(bytes).calendars.keys()
   }
 
-  file = json.decode_strict<PlanFile>(bytes) catch e {
-    fail Mistake { message: mistake.explain(e, bytes) }
-  }
+  file = json.decode_strict<PlanFile>(bytes) catch e { fail mistake.from_json(e, bytes) }
 
   budgets = file.budgets.keys()
   materials = file.stock.keys()
