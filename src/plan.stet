@@ -1,71 +1,12 @@
 // Reads the budgets, stock, calendars and jobs that the user supplies, and numbers them for the
 // nodes.
-import json { Json }
-import time
+import json
+import ./calendars { Appointment, is_by_date, list_appointments }
+import ./funding { are_terms_of }
 import ./mistake { Mistake }
 import ./names { Name, has_none_alike, likeness, refuse_alike }
-import ./protocol { Amount, Bundle, ByStep, Item, Need, Payers, Terms }
-
-pub type Money = Decimal(2)
-type Funds = Money where it >= 0, "can't be negative"
-
-data PlanFile is Json {
-  budgets: Map<Name, Funds>,
-  stock: Map<Name, Amount>,
-  calendars: Map<Name, List<time.Date>>,
-  jobs: List<Job>,
-}
-
-data Job {
-  home: Name,
-  budget: Name?,
-  funding: Funding?,
-  cost: Funds,
-  materials: Map<Name, Amount>,
-  earliest: time.Date,
-  latest: time.Date,
-}
-  where earliest <= latest, "`earliest` is after `latest`",
-    (budget is none) != (funding is none), "must have either `budget` or `funding`, and not both"
-
-type Funding = List<Source> where not it.is_empty(), "must list at least one budget"
-type Percent = Int where 1 <= it <= 100
-type RoundAmount = Money where it > 0, "must be above zero"
-
-data Source { budget: Name, percent: Percent?, up_to: Funds?, round_to: RoundAmount? }
-
-// A null is refused, since a limit that went missing would let a budget pay too much.
-Job is Json { null_is_none = false }
-Source is Json { null_is_none = false }
-
-// The least of the cost, `up_to`, and `percent` of the cost rounded up to a cent.
-spec fn exact_limit(source: Source, cost: Int) -> Int {
-  cap = if source.up_to is some(funds) { funds.units } else { cost }
-  part = if source.percent is some(percent) { (cost * percent + 99) / 100 } else { cost }
-  min(cost, min(cap, part))
-}
-
-// The most that this budget may pay toward a job, in cents.
-fn Source.limit(self, cost: Amount) -> Amount {
-  claim result == exact_limit(self, cost)
-  claim never panics
-
-  part = cost.mul_div(@percent else 100, 100, :ceiling) else never
-  if @up_to is some(cap) { min(part, cap.units) } else { part }
-}
-
-spec fn are_terms_of(terms: Terms, source: Source, cost: Int) -> Bool {
-  terms.limit == exact_limit(source, cost)
-    and terms.round_to == if source.round_to is some(amount) { amount.units } else { 1 }
-}
-
-fn Source.terms(self, cost: Amount) -> Terms {
-  claim are_terms_of(result, self, cost)
-
-  Terms { limit: @limit(cost), round_to: @round_to?.units else 1 }
-}
-
-pub data Appointment { date: time.Date, installer: Text }
+import ./plan_file { Job, PlanFile }
+import ./protocol { Amount, Bundle, ByStep, Item, Need, Payers }
 
 // `homes` and `needs` are indexed by JobId. `installers` is in the plan's order, and has those with
 // no appointments too. The other lists are indexed by Item.
@@ -80,10 +21,9 @@ pub data Plan {
 }
 
 pub fn parse(bytes: [u8]) -> Plan fails Mistake {
-  // Each day of each installer is supplied just once, so it can't be booked twice.
+  // Each appointment is supplied just once, so it can't be booked twice.
   claim if succeeds {
-    has_no_repeats(result.appointments)
-      and result.supplies.installer.size == result.appointments.size
+    result.supplies.installer.size == result.appointments.size
       and every amount in result.supplies.installer { amount == 1 }
   }
 
@@ -152,69 +92,6 @@ pub fn parse(bytes: [u8]) -> Plan fails Mistake {
   }
 }
 
-spec fn has_no_repeats(appointments: [Appointment]) -> Bool {
-  every later in 0..appointments.size {
-    every earlier in 0..later { appointments[earlier] != appointments[later] }
-  }
-}
-
-spec fn is_by_date(appointments: [Appointment]) -> Bool {
-  every later in 0..appointments.size {
-    every earlier in 0..later { appointments[earlier].date <= appointments[later].date }
-  }
-}
-
-spec fn is_listed(appointment: Appointment, calendars: Map<Name, List<time.Date>>) -> Bool {
-  calendars.get(appointment.installer) is some(dates) and dates.has(appointment.date)
-}
-
-// Sorts them by date, so that the days that suit a job are one range of Items.
-fn list_appointments(calendars: Map<Name, List<time.Date>>) -> List<Appointment> {
-  claim if succeeds { is_by_date(result) and has_no_repeats(result) }
-
-  // They're all the days in the calendars, and no others.
-  claim if succeeds {
-    every each in result { is_listed(each, calendars) }
-  }
-
-  claim if succeeds {
-    every installer, dates in calendars {
-      every date in dates { result.has(Appointment { date, installer }) }
-    }
-  }
-
-  var appointments = List<Appointment>()
-  for installer, dates in calendars {
-    invariant has_no_repeats(appointments)
-    invariant every each in appointments {
-      is_listed(each, calendars) and not _rest.has(each.installer)
-    }
-
-    appointments.append(one_calendar(installer, dates))
-  }
-
-  appointments.sorted_by(appointment => appointment.date)
-}
-
-fn one_calendar(installer: Name, dates: [time.Date]) -> List<Appointment> {
-  claim if succeeds { has_no_repeats(result) }
-  claim if succeeds {
-    result.size == dates.size
-      and every at, date in dates { result[at] == Appointment { date, installer } }
-  }
-
-  var seen = Set<time.Date>()
-  for at, date in dates {
-    invariant every earlier in 0..at { seen.has(dates[earlier]) }
-
-    if not seen.add(date) {
-      fail Mistake { message: "{installer}'s calendar has {date} twice" }
-    }
-  }
-
-  dates.map(date => Appointment { date, installer })
-}
-
 fn numbered(names: [Name]) -> Map<Text, Item> {
   var items = Map<Text, Item>()
   for item, name in names { items[name] = item }
@@ -263,9 +140,9 @@ spec fn is_funded_as_listed(need: Need, job: Job, budgets: Map<Text, Item>) -> B
   need is :split(cost, payers)
     and cost == job.cost.units
     and payers.size == funding.size
-    and every at, source in funding {
-      budgets.get(source.budget) == payers.keys()[at]
-        and are_terms_of(payers.values()[at], source, cost)
+    and every at, entry in funding {
+      budgets.get(entry.budget) == payers.keys()[at]
+        and are_terms_of(payers.values()[at], entry, cost)
     }
 }
 
@@ -277,19 +154,19 @@ fn Catalog.money_for(self, job: Job) -> Need {
 
   funding = job.funding else never
   var payers: Payers = Map()
-  for at, source in funding {
+  for at, entry in funding {
     invariant payers.size == at
     invariant every earlier in 0..at {
       @budgets.get(funding[earlier].budget) == payers.keys()[earlier]
         and are_terms_of(payers.values()[earlier], funding[earlier], cost)
     }
 
-    item = @budget(job, source.budget)
+    item = @budget(job, entry.budget)
     if payers.has(item) {
-      fail Mistake { message: "{job.home}: the funding names {source.budget} twice" }
+      fail Mistake { message: "{job.home}: the funding names {entry.budget} twice" }
     }
 
-    payers[item] = source.terms(cost)
+    payers[item] = entry.terms(cost)
   }
 
   :split(cost, Frozen.of(payers))

@@ -1,8 +1,10 @@
 // Tells each funder which homes it pays for, as CSV. Like the report, it's read from the records of
 // the nodes. Once a run has settled, just the booked jobs hold anything.
+import ./calendars { Appointment }
 import ./cluster { Cluster }
+import ./money { Money }
 import ./owner { Disk, held, total_held }
-import ./plan { Appointment, Money, Plan }
+import ./plan { Plan }
 import ./protocol { Amount, JobId }
 
 pub fn render(given: Plan, nodes: Cluster) -> Text {

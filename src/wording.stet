@@ -1,8 +1,9 @@
 // Names nodes, supplies and outcomes in the grant staff's terms.
 import ./cluster { Node }
 import ./coordinator { Failure }
+import ./money { Money }
 import ./owner { Shortage }
-import ./plan { Money, Plan }
+import ./plan { Plan }
 import ./protocol { Amount, Bundle, Item, Need, Step }
 
 pub table node_name(node: Node) -> Str {
