@@ -146,6 +146,9 @@ spec fn is_funded_as_listed(need: Need, job: Job, budgets: Map<Text, Item>) -> B
     }
 }
 
+// Money has two shapes because their refusals are worded differently, and have to stay so. A plain
+// `budget` is asked for like a material, and its refusal says what's left. With `funding`, a
+// refusal gives the cost and every share, even if the list has one entry.
 fn Catalog.money_for(self, job: Job) -> Need {
   claim if succeeds { is_funded_as_listed(result, job, @budgets) }
 

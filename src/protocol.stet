@@ -24,8 +24,8 @@ pub type Payers = Map<Item, Terms>
 
 // What a job asks of one node. Every retry is kept with its Need, so they share one list of payers.
 pub type Need =
-  | all_of(Bundle)                               // money or materials: all of it, or nothing
-  | split(cost: Amount, payers: Frozen<Payers>)  // money from budgets that pay in turn
+  | all_of(Bundle)                               // materials or a plain `budget`: all or nothing
+  | split(cost: Amount, payers: Frozen<Payers>)  // `funding`, whose budgets pay in turn
   | one_of(first: Item, end: Item)               // the first free appointment in `first..end`
 
 pub type Order = reserve(Need) | cancel
