@@ -13,25 +13,27 @@ import ./statement
 
 type Span = Duration where it >= 0s, "can't be negative"
 
+const defaults = Settings {}
+
 // Runs home retrofit jobs through a grant office, a depot and a scheduler, on a simulated network
 // that misbehaves while nodes crash.
 data Options {
-  plan: cli.File,        // a JSON file of budgets, stock, calendars and jobs
-  history: Bool,         // show each decision and crash before the report
-  messages: Bool,        // show the history with every message too
-  job: Text?,            // show only this home's history and outcome
-  statement: Bool,       // print each budget's homes as CSV, in place of the report
-  seed: Int = 1,         // picks the faults; the same seed repeats a run
-  calm: Bool,            // run with no faults, whatever the other options say
-  loss: Percent = 10,    // the share of messages that are lost
-  repeat: Percent = 10,  // the share that arrive twice
-  late: Percent = 10,    // the share that are held up
-  delay: Span = 15s,     // the longest that one is held up
-  crash: Percent = 4,    // the chance that a node crashes each time it acts
-  downtime: Span = 4s,   // the longest that a crashed node waits before it boots
-  storm: Span = 1m,      // how long the faults go on after the last job starts
-  gap: Span = 1s,        // the time from one job's start to the next's
-  tries: Tries = 4,      // how often a request is sent before its job is undone
+  plan: cli.File,                      // a JSON file of budgets, stock, calendars and jobs
+  history: Bool,                       // show each decision and crash before the report
+  messages: Bool,                      // show the history with every message too
+  job: Text?,                          // show only this home's history and outcome
+  statement: Bool,                     // print each budget's homes as CSV, in place of the report
+  seed: Int = defaults.seed,           // picks the faults; the same seed repeats a run
+  calm: Bool,                          // run with no faults, whatever the other options say
+  loss: Percent = 10,                  // the share of messages that are lost
+  repeat: Percent = 10,                // the share that arrive twice
+  late: Percent = 10,                  // the share that are held up
+  delay: Span = 15s,                   // the longest that one is held up
+  crash: Percent = 4,                  // the chance that a node crashes each time it acts
+  downtime: Span = defaults.downtime,  // the longest that a crashed node waits before it boots
+  storm: Span = defaults.storm,        // how long the faults go on after the last job starts
+  gap: Span = defaults.gap,            // the time from one job's start to the next's
+  tries: Tries = defaults.tries,       // how often a request is sent before its job is undone
 }
 
 Options is cli.Cli {
@@ -44,6 +46,8 @@ Options is cli.Cli {
 }
 
 fn Options.settings(self) -> Settings {
+  // A calm run keeps the default storm. Even with no faults, its length would change which random
+  // numbers the messages' trips get.
   calm = Settings { seed: @seed, gap: @gap, tries: @tries }
   if @calm { return calm }
   faults = Faults { loss: @loss, repeat: @repeat, late: @late, delay: @delay }

@@ -113,6 +113,13 @@ test "--calm turns off every fault, and keeps the seed and the gap" with scenari
   })
 }
 
+test "--calm alone runs the simulation's defaults, whatever --storm says" with scenarios {
+  with_tool(() => {
+    expect run_command("winter --messages --calm {each("", "--storm 0s")}").stdout
+      == story(Settings {})
+  })
+}
+
 test "the options' defaults" with scenarios {
   defaults = Settings {
     seed: 1,

@@ -5,14 +5,16 @@ import ./coordinator { Timer, Tries, restart_pace }
 import ./network { Faults, Percent }
 import ./plan { Plan }
 
+// `Settings {}` is the command's run with just `--calm`. So the faults are off, and the other
+// defaults are the command's, which it takes from here.
 pub data Settings {
   seed: Int = 1,
   faults: Faults = Faults {},
   crash: Percent = 0,       // The chance that a node crashes on each message or timer.
-  downtime: Duration = 5s,  // The longest that a crashed node stays down, before it boots.
+  downtime: Duration = 4s,  // The longest that a crashed node stays down, before it boots.
   gap: Duration = 1s,       // The time from one job's start to the next's.
   storm: Duration = 1m,     // How long the faults go on after the last job starts.
-  tries: Tries = 3,
+  tries: Tries = 4,
 }
 
 // When the plan's last job is due to start.
@@ -61,7 +63,7 @@ type Simulation {
   settings: Settings,
   cluster: Cluster,
   rng: random.Rng,
-  calm_from: Duration,
+  storm_end: Duration,
   down: Set<Node> = Set(),
   now: Time = 0s,
   agenda: Heap<Scheduled> = Heap(),
@@ -75,10 +77,10 @@ pub fn run(plan: Plan, settings: Settings) -> Run {
     settings,
     cluster: Cluster.new(plan.supplies, plan.needs, settings.tries),
     rng: random.new(settings.seed),
-    calm_from: settings.last_start(plan) + settings.storm,
+    storm_end: settings.last_start(plan) + settings.storm,
   }
 
-  simulation.start(:coordinator, pace: 0s)
+  simulation.boot_and_deal_turns(:coordinator, pace: 0s)
   while simulation.agenda.pop(is_sooner) is some(next) {
     simulation.now = next.time
     match next.task {
@@ -91,8 +93,9 @@ pub fn run(plan: Plan, settings: Settings) -> Run {
   Run { cluster: simulation.cluster, history: simulation.history }
 }
 
-// Gives each unfinished job its turn, once it's due and at least `pace` after the one before.
-fn Simulation.start(edit self, node: Node, pace: Duration) {
+// Boots a node from what it saved, when the run begins or after any crash. The coordinator then
+// gives each unfinished job its turn, once it's due and at least `pace` after the one before.
+fn Simulation.boot_and_deal_turns(edit self, node: Node, pace: Duration) {
   // No turn comes before its job is due, or uses up a try.
   claim before Simulation.schedule(_, due, task) {
     task is :input(:timer(timer)) and due >= (old @settings).gap * timer.job and timer.tries == 0
@@ -143,7 +146,7 @@ fn Simulation.crash(edit self, node: Node, point: CrashPoint) {
   }
 
   back = @now + network.up_to(@settings.downtime, edit @rng) + boot_time
-  @schedule(min(back, @calm_from), :restart(node))
+  @schedule(min(back, @storm_end), :restart(node))
 }
 
 fn Simulation.restart(edit self, node: Node) {
@@ -152,7 +155,7 @@ fn Simulation.restart(edit self, node: Node) {
 
   @log(:restarted(node))
   _ = @down.swap_remove(node)
-  @start(node, restart_pace)
+  @boot_and_deal_turns(node, restart_pace)
 }
 
 fn Simulation.send(edit self, id: MessageId) {
@@ -162,7 +165,7 @@ fn Simulation.send(edit self, id: MessageId) {
   for trip in trips { @schedule(@now + trip, :input(:message(id))) }
 }
 
-fn Simulation.is_calm(self) -> Bool { @now >= @calm_from }
+fn Simulation.is_calm(self) -> Bool { @now >= @storm_end }
 
 fn Simulation.schedule(edit self, due: Duration, task: Task) {
   time = Time.of(due) else fail OutOfTime {}

@@ -145,7 +145,9 @@ fn stormy(seed: Int) -> Settings {
     seed,
     faults: Faults { loss: 20, repeat: 20, late: 30, delay: 20s },
     crash: 15,
+    downtime: 5s,
     gap: 3s,
+    tries: 3,
   }
 }
 
@@ -264,7 +266,7 @@ fn crash_on(id: MessageId, point: CrashPoint) -> Simulation {
       settings: Settings {},
       cluster: Cluster.new(given.supplies, given.needs, 3),
       rng: random.new(seed),
-      calm_from: 1h,
+      storm_end: 1h,
     }
 
     simulation.handle(:timer(simulation.cluster.coordinator.resume()[0]))
