@@ -3,7 +3,7 @@ import server/scenarios { CommandResult, run_command, start_command }
 
 const winter: [u8] = embed "../examples/winter.json"
 const calm_report: [u8] = embed "../test/winter-calm.out"
-const birch_history: [u8] = embed "../test/winter-birch.out"
+const overtaken_history: [u8] = embed "../test/winter-birch.out"
 const shared_report: [u8] = embed "../test/shared-calm.out"
 const shared_history: [u8] = embed "../test/shared-crashes.out"
 const rounded_report: [u8] = embed "../test/rounded-calm.out"
@@ -26,7 +26,7 @@ fn with_tool(scene: fn()) {
   scenarios.run(main, autostart: false, files: files, scene)
 }
 
-test "the example's report" with scenarios {
+test "a calm run of the example prints the expected report" with scenarios {
   with_tool(() => {
     expect run_command("winter --calm") == CommandResult { stdout: calm_report.utf8_lossy() }
   })
@@ -35,7 +35,7 @@ test "the example's report" with scenarios {
 test "one job's history, where a cancellation overtakes its request" with scenarios {
   with_tool(() => {
     expect run_command(`winter --seed 2643 --late 30 --crash 10 --tries 1 --job "3 Birch Lane"`)
-      == CommandResult { stdout: birch_history.utf8_lossy() }
+      == CommandResult { stdout: overtaken_history.utf8_lossy() }
   })
 }
 
@@ -182,7 +182,8 @@ test "a storm that's longer than the clock is fine, if the run ends first" with 
   })
 }
 
-test "each exit code" with scenarios {
+test "a bad plan exits with 1, a bad option or file with 2, and a closed pipe with 141"
+    with scenarios {
   with_tool(() => {
     expect run_command("bad") == CommandResult {
       exit_code: 1,
@@ -208,17 +209,20 @@ test "each exit code" with scenarios {
   })
 }
 
-// A job that needs `rolls` of loft roll, on a day from February 1 to `last_day`.
+// A job that needs `rolls` of loft roll, on one of `days` in February. It's paid for by the entries
+// in `funding`, or else by a plain `budget`.
 fn job(
   home: Str,
   cost: Str = "4000.00",
-  rolls: Int = 10,
-  last_day: Int = 2,
+  funding: Str? = none,
   budget: Str = "County",
+  rolls: Int = 10,
+  days: (Int, Int) = (1, 5),
 ) -> Text {
+  payer = funding.map(entries => "\"funding\": [{entries}]") else "\"budget\": \"{budget}\""
   """
-    \{"home": "{home}", "budget": "{budget}", "cost": {cost}, "materials": \{"loft roll": {rolls}},
-    "earliest": "2027-02-01", "latest": "2027-02-0{last_day}"}
+    \{"home": "{home}", {payer}, "cost": {cost}, "materials": \{"loft roll": {rolls}},
+    "earliest": "2027-02-{days.0.zero_pad(2)}", "latest": "2027-02-{days.1.zero_pad(2)}"}
     """
 }
 
@@ -239,7 +243,7 @@ fn run_plan(
   run_command("plan.json {options}")
 }
 
-fn refusal(kind: Str, first: Str, second: Str, invisible: Str? = none) -> CommandResult {
+fn refused_as_alike(kind: Str, first: Str, second: Str, invisible: Str? = none) -> CommandResult {
   ending = invisible.map(codes => ", apart from invisible characters: {codes}") else ""
   CommandResult {
     exit_code: 1,
@@ -251,54 +255,55 @@ fn refusal(kind: Str, first: Str, second: Str, invisible: Str? = none) -> Comman
 test "a home that's listed under two spellings is refused" with scenarios {
   with_tool(() => {
     expect run_plan([job("3 Birch Lane"), job("7 Dale View"), job("3 Birch Lane ")])
-      == refusal("homes", "3 Birch Lane", "3 Birch Lane ")
+      == refused_as_alike("homes", "3 Birch Lane", "3 Birch Lane ")
     expect run_plan([job("3 Birch Lane"), job(`3\u00a0BIRCH  Lane`)])
-      == refusal("homes", "3 Birch Lane", "3\u{a0}BIRCH  Lane")
+      == refused_as_alike("homes", "3 Birch Lane", "3\u{a0}BIRCH  Lane")
   })
 }
 
-test "so is an installer, even with an empty calendar" with scenarios {
+test "an installer under two spellings is refused, even with an empty calendar" with scenarios {
   with_tool(() => {
-    jobs = [job("3 Birch Lane", last_day: 1), job("7 Dale View", last_day: 1)]
+    jobs = [job("3 Birch Lane", days: (1, 1)), job("7 Dale View", days: (1, 1))]
     calendars = `"Ben": ["2027-02-01"], "Ana": ["2027-02-03"], " ben": ["2027-02-01"]`
-    expect run_plan(jobs, calendars: calendars) == refusal("installers", "Ben", " ben")
+    expect run_plan(jobs, calendars: calendars) == refused_as_alike("installers", "Ben", " ben")
 
     accented = `"Jos\u00e9 Ruiz": ["2027-02-01"], "Jose\u0301 Ruiz": []`
     expect run_plan([job("3 Birch Lane")], calendars: accented)
-      == refusal("installers", "Jos\u{e9} Ruiz", "Jose\u{301} Ruiz")
+      == refused_as_alike("installers", "Jos\u{e9} Ruiz", "Jose\u{301} Ruiz")
   })
 }
 
-test "so is a budget or a material, even one that's unused" with scenarios {
+test "a budget or a material under two spellings is refused, even if it's unused" with scenarios {
   with_tool(() => {
     budgets = `"Winter fund": 6000.00, "Winter Fund": 6000.00`
     expect run_plan([job("3 Birch Lane", budget: "Winter fund")], budgets: budgets)
-      == refusal("budgets", "Winter fund", "Winter Fund")
+      == refused_as_alike("budgets", "Winter fund", "Winter Fund")
     expect run_plan([job("3 Birch Lane")], stock: `"loft roll": 40, "loft  roll": 40`)
-      == refusal("materials", "loft roll", "loft  roll")
+      == refused_as_alike("materials", "loft roll", "loft  roll")
   })
 }
 
 test "an invisible character doesn't make a second home or installer" with scenarios {
   with_tool(() => {
     expect run_plan([job("3 Birch Lane"), job("7 Dale View"), job(`3 Birch Lane\u200b`)])
-      == refusal("homes", "3 Birch Lane", "3 Birch Lane\u{200b}", "U+200B")
+      == refused_as_alike("homes", "3 Birch Lane", "3 Birch Lane\u{200b}", "U+200B")
 
-    jobs = [job("3 Birch Lane", last_day: 1), job("7 Dale View", last_day: 1)]
+    jobs = [job("3 Birch Lane", days: (1, 1)), job("7 Dale View", days: (1, 1))]
     expect run_plan(jobs, calendars: `"Ben": ["2027-02-01"], "\ufeffBen": ["2027-02-01"]`)
-      == refusal("installers", "Ben", "\u{feff}Ben", "U+FEFF")
+      == refused_as_alike("installers", "Ben", "\u{feff}Ben", "U+FEFF")
   })
 }
 
-test "nor a second budget or material, even among spaces or before an accent" with scenarios {
+test "an invisible character by a space or an accent doesn't make a second budget or material"
+    with scenarios {
   with_tool(() => {
     budgets = `"County": 10000, "Winter\u00ad fund": 6000, "WINTER \u2060 FUND": 6000`
     expect run_plan([job("3 Birch Lane")], budgets: budgets)
-      == refusal("budgets", "Winter\u{ad} fund", "WINTER \u{2060} FUND", "U+00AD, U+2060")
+      == refused_as_alike("budgets", "Winter\u{ad} fund", "WINTER \u{2060} FUND", "U+00AD, U+2060")
 
     stock = `"loft roll": 40, "li\u00e8ge": 5, "lie\u034f\u0300ge": 5`
     expect run_plan([job("3 Birch Lane")], stock: stock)
-      == refusal("materials", "li\u{e8}ge", "lie\u{34f}\u{300}ge", "U+034F")
+      == refused_as_alike("materials", "li\u{e8}ge", "lie\u{34f}\u{300}ge", "U+034F")
   })
 }
 
@@ -361,8 +366,8 @@ test "a home with only invisible characters and spaces is refused as blank" with
 test "other differences make two names, which are printed as typed" with scenarios {
   with_tool(() => {
     jobs = [
-      job("1 1 High St", last_day: 1),
-      job("11  High St", last_day: 1),
+      job("1 1 High St", days: (1, 1)),
+      job("11  High St", days: (1, 1)),
       job("county", "2000.01"),
     ]
     calendars = `"Jose": ["2027-02-01"], "Jos\u00e9": ["2027-02-01", "2027-02-02"]`
@@ -484,30 +489,22 @@ test "a run with no crash isn't paced" with scenarios {
   })
 }
 
-// A job with this `funding`, on days of February.
-fn funded(home: Str, cost: Str, funding: Str, rolls: Int = 10, days: (Int, Int) = (1, 5)) -> Text {
-  """
-    \{"home": "{home}", "funding": [{funding}], "cost": {cost}, "materials": \{"loft roll": {rolls}},
-    "earliest": "2027-02-{days.0.zero_pad(2)}", "latest": "2027-02-{days.1.zero_pad(2)}"}
-    """
-}
-
 const six_days = `"Ana": ["2027-02-01", "2027-02-03", "2027-02-05"], `
   + `"Ben": ["2027-02-01", "2027-02-02", "2027-02-04"]`
 
 // Eight homes that use up three budgets.
-fn run_street(options: Str) -> CommandResult {
+fn run_jobs_that_drain_budgets(options: Str) -> CommandResult {
   funding = `{"budget": "Utility", "percent": 50, "up_to": 1500.00}, `
     + `{"budget": "Winter fund", "up_to": 2000.00}, {"budget": "County"}`
   jobs = [
-    funded("12 Alder Road", "4200.00", funding),
-    funded("3 Birch Lane", "2400.00", funding),
-    funded("21 Elm Street", "5000.00", funding, days: (15, 19)),
-    job("48 Cedar Close", "2000.00", last_day: 5),
-    funded("7 Dale View", "7400.01", funding),
-    funded("9 Fern Court", "7400.00", funding),
-    funded("2 Gorse Way", "500.00", `{"budget": "Utility"}`),
-    job("5 Hazel Row", "500.00", last_day: 5),
+    job("12 Alder Road", "4200.00", funding),
+    job("3 Birch Lane", "2400.00", funding),
+    job("21 Elm Street", "5000.00", funding, days: (15, 19)),
+    job("48 Cedar Close", "2000.00"),
+    job("7 Dale View", "7400.01", funding),
+    job("9 Fern Court", "7400.00", funding),
+    job("2 Gorse Way", "500.00", `{"budget": "Utility"}`),
+    job("5 Hazel Row", "500.00"),
   ]
   budgets = `"County": 7000.00, "Winter fund": 5000.00, "Utility": 4000.00`
   run_plan(jobs, budgets, `"loft roll": 60`, six_days, options)
@@ -515,11 +512,13 @@ fn run_street(options: Str) -> CommandResult {
 
 test "several budgets pay for a home, down to their last cent" with scenarios {
   with_tool(() => {
-    expect run_street("--calm") == CommandResult { stdout: shared_report.utf8_lossy() }
+    expect run_jobs_that_drain_budgets("--calm")
+      == CommandResult { stdout: shared_report.utf8_lossy() }
   })
 }
 
-test "an odd cent, a free job, shares of zero and limits that fall short" with scenarios {
+test "funding handles an odd cent, a free job, shares of zero and limits that fall short"
+    with scenarios {
   with_tool(() => {
     halves = `{"budget": "Utility", "percent": 50}, {"budget": "County", "percent": 50}`
     zeros = `{"budget": "Parish"}, {"budget": "Utility", "up_to": 0.00}, `
@@ -527,11 +526,11 @@ test "an odd cent, a free job, shares of zero and limits that fall short" with s
     short = `{"budget": "County", "percent": 60}, {"budget": "Utility", "up_to": 1000.00}`
     ample = `{"budget": "County", "up_to": 250.00}, {"budget": "Utility", "percent": 80}`
     jobs = [
-      funded("1 High St", "100.01", halves),
-      funded("2 High St", "0.00", `{"budget": "Parish"}, {"budget": "County"}`),
-      funded("3 High St", "3000.00", zeros),
-      funded("4 High St", "4000.00", short),
-      funded("5 High St", "1000.00", ample),
+      job("1 High St", "100.01", halves),
+      job("2 High St", "0.00", `{"budget": "Parish"}, {"budget": "County"}`),
+      job("3 High St", "3000.00", zeros),
+      job("4 High St", "4000.00", short),
+      job("5 High St", "1000.00", ample),
     ]
     budgets = `"Utility": 10000.00, "County": 10000.00, "Parish": 0.00`
     expect run_plan(jobs, budgets, `"loft roll": 60`, six_days) == CommandResult {
@@ -580,9 +579,9 @@ test "an odd cent, a free job, shares of zero and limits that fall short" with s
 const utility_first = `{"budget": "Utility", "up_to": 1500.00}, {"budget": "County"}`
 
 // Runs a job that's undone for want of an installer, and then `second`.
-fn run_pair(second: Text, options: Str = "--calm") -> CommandResult {
+fn run_after_undone_job(second: Text, options: Str = "--calm") -> CommandResult {
   run_plan(
-    [funded("21 Elm Street", "3000.00", utility_first, days: (15, 19)), second],
+    [job("21 Elm Street", "3000.00", utility_first, days: (15, 19)), second],
     `"County": 9000.00, "Utility": 2000.00`,
     `"loft roll": 20`,
     `"Ana": ["2027-02-01", "2027-02-03"]`,
@@ -593,8 +592,8 @@ fn run_pair(second: Text, options: Str = "--calm") -> CommandResult {
 test "shares stay fixed through crashes, though money comes back to the first budget"
     with scenarios {
   with_tool(() => {
-    birch = funded("3 Birch Lane", "4000.00", utility_first)
-    expect run_pair(birch, "--seed 1108 --gap 0s --crash 10 --messages")
+    birch = job("3 Birch Lane", "4000.00", utility_first)
+    expect run_after_undone_job(birch, "--seed 1108 --gap 0s --crash 10 --messages")
       == CommandResult { stdout: shared_history.utf8_lossy() }
   })
 }
@@ -602,14 +601,14 @@ test "shares stay fixed through crashes, though money comes back to the first bu
 test "funding that names a budget twice, or comes with a budget, is refused" with scenarios {
   with_tool(() => {
     twice = utility_first + `, {"budget": "Utility", "up_to": 500.00}`
-    expect run_pair(funded("3 Birch Lane", "4000.00", twice)) == CommandResult {
+    expect run_after_undone_job(job("3 Birch Lane", "4000.00", twice)) == CommandResult {
       exit_code: 1,
       stderr: "retrofit: plan.json: 3 Birch Lane: the funding names Utility twice\n",
     }
 
-    both = funded("3 Birch Lane", "4000.00", utility_first)
-      .replace(`"cost"`, `"budget": "County", "cost"`)
-    expect run_pair(both) == CommandResult {
+    both =
+      job("3 Birch Lane", "4000.00", utility_first).replace(`"cost"`, `"budget": "County", "cost"`)
+    expect run_after_undone_job(both) == CommandResult {
       exit_code: 1,
       stderr: "retrofit: plan.json: jobs[1]: must have either `budget` or `funding`, and not both\n",
     }
@@ -622,10 +621,10 @@ test "the statement has a row for each share of a booked job, by budget and then
     capped = `{"budget": "Warm Homes, North", "up_to": 1500.00}, {"budget": "County"}`
     all_three = `{"budget": "Warm Homes, North"}, {"budget": "County"}, {"budget": "Parish"}`
     jobs = [
-      funded("Flat 2, Alder Road", "4200.50", capped),
-      funded("3 Birch Lane", "2000.00", `{"budget": "Parish"}, {"budget": "County"}`, rolls: 30),
-      funded(`\"Ivy\" Cottage`, "2750.00", all_three),
-      job("7 Dale View", "0.00", last_day: 5),
+      job("Flat 2, Alder Road", "4200.50", capped),
+      job("3 Birch Lane", "2000.00", `{"budget": "Parish"}, {"budget": "County"}`, rolls: 30),
+      job(`\"Ivy\" Cottage`, "2750.00", all_three),
+      job("7 Dale View", "0.00"),
     ]
     budgets = `"County": 9000.00, "Warm Homes, North": 2500.00, "Parish": 100.00`
     calendars = `"Ana": ["2027-02-01", "2027-02-03"], "Ben, Son & Co": ["2027-02-02"]`
@@ -643,7 +642,7 @@ test "the statement has a row for each share of a booked job, by budget and then
 
 test "the statement of a run with faults" with scenarios {
   with_tool(() => {
-    expect run_street("--seed 7 --loss 30 --gap 0s --statement") == CommandResult {
+    expect run_jobs_that_drain_budgets("--seed 7 --loss 30 --gap 0s --statement") == CommandResult {
       stdout: """
         budget,home,amount,installer,date
         County,48 Cedar Close,2000.00,Ana,2027-02-03
@@ -671,7 +670,10 @@ test "the smallest and largest statements" with scenarios {
 test "--statement is refused with any kind of history" with scenarios {
   option = each("--history", "--messages", `--job "3 Birch Lane"`, "--job Nowhere")
   with_tool(() => {
-    expect run_pair(funded("3 Birch Lane", "4000.00", utility_first), "--statement {option}")
+    expect run_after_undone_job(
+      job("3 Birch Lane", "4000.00", utility_first),
+      "--statement {option}",
+    )
       == CommandResult {
         exit_code: 2,
         stderr: "retrofit: --statement can't be used with --history, --messages or --job (see --help)\n",
@@ -687,11 +689,11 @@ test "a funder pays in hundreds, and the next budget pays what that takes off" w
   with_tool(() => {
     capped = then_county.replace(`"round_to"`, `"up_to": 1500.00, "round_to"`)
     jobs = [
-      funded("3 Birch Lane", "2750.50", then_county),
-      funded("12 Alder Road", "4200.00", capped),
-      funded("9 Fern Court", "199.99", then_county),
-      funded("5 Hazel Row", "199.98", then_county),
-      funded("2 Ivy Way", "0.00", then_county),
+      job("3 Birch Lane", "2750.50", then_county),
+      job("12 Alder Road", "4200.00", capped),
+      job("9 Fern Court", "199.99", then_county),
+      job("5 Hazel Row", "199.98", then_county),
+      job("2 Ivy Way", "0.00", then_county),
     ]
     expect run_plan(jobs, `"County": 12000.00, "Utility": 5000.00`, `"loft roll": 60`, five_days)
       == CommandResult { stdout: rounded_report.utf8_lossy() }
@@ -708,9 +710,9 @@ test "each entry has its own `round_to`, and the statement has the rounded share
       `{"budget": "Utility"}, {"budget": "Winter fund", "up_to": 999.99, "round_to": 0.25}, `
         + `{"budget": "County", "round_to": 0.01}`
     jobs = [
-      funded("12 Alder Road", "4321.09", by_percent),
-      funded("3 Birch Lane", "2750.50", unlimited),
-      funded("9 Fern Court", "1850.00", in_coins),
+      job("12 Alder Road", "4321.09", by_percent),
+      job("3 Birch Lane", "2750.50", unlimited),
+      job("9 Fern Court", "1850.00", in_coins),
     ]
     budgets = `"County": 9000.00, "Winter fund": 5000.00, "Utility": 3000.00`
     expect run_plan(jobs, budgets, `"loft roll": 60`, five_days, "--calm --statement")
@@ -735,8 +737,8 @@ test "each entry has its own `round_to`, and the statement has the rounded share
 test "a refusal shows no rounding" with scenarios {
   with_tool(() => {
     jobs = [
-      funded("3 Birch Lane", "2750.50", then_county),
-      funded(
+      job("3 Birch Lane", "2750.50", then_county),
+      job(
         "9 Fern Court",
         "1850.00",
         half_in_hundreds + `, {"budget": "County", "round_to": 50.00}`,
@@ -775,8 +777,8 @@ test "a refusal shows no rounding" with scenarios {
 test "an undone job gives back its rounded shares, through crashes" with scenarios {
   with_tool(() => {
     jobs = [
-      funded("21 Elm Street", "2750.50", then_county, rolls: 30),
-      funded("7 Dale View", "3100.00", then_county),
+      job("21 Elm Street", "2750.50", then_county, rolls: 30),
+      job("7 Dale View", "3100.00", then_county),
     ]
     budgets = `"County": 9000.00, "Utility": 1350.00`
     options = "--seed 38 --crash 10 --repeat 30 --gap 20s --history"
@@ -789,7 +791,7 @@ test "a share of the largest cost is rounded exactly" with scenarios {
   with_tool(() => {
     most = "92233720368547758.07"
     funding = `{"budget": "Utility", "percent": 33, "round_to": 1000.00}, {"budget": "County"}`
-    jobs = [funded("1 High St", most, funding)]
+    jobs = [job("1 High St", most, funding)]
     budgets = "\"County\": {most}, \"Utility\": {most}"
     expect run_plan(jobs, budgets, `"loft roll": 60`, five_days, "--calm --statement")
       == CommandResult {
@@ -804,18 +806,19 @@ test "a share of the largest cost is rounded exactly" with scenarios {
 }
 
 // Runs one job that costs 2,750.50.
-fn run_birch(funding: Str, county: Str = "9000.00") -> CommandResult {
+fn run_one_job_funded_by(funding: Str, county: Str = "9000.00") -> CommandResult {
   budgets = "\"County\": {county}, \"Utility\": 5000.00"
-  run_plan([funded("3 Birch Lane", "2750.50", funding)], budgets, `"loft roll": 60`, five_days)
+  run_plan([job("3 Birch Lane", "2750.50", funding)], budgets, `"loft roll": 60`, five_days)
 }
 
 test "a home that its budgets can cover isn't refused for the sake of rounding" with scenarios {
   with_tool(() => {
     booked = "3 Birch Lane: booked\n  money      holds"
-    expect run_birch(then_county, county: "1400.00").stdout
+    expect run_one_job_funded_by(then_county, county: "1400.00").stdout
       .starts_with("{booked} 1,375.25 from Utility, 1,375.25 from County\n")
-    expect run_birch(half_in_hundreds + `, {"budget": "County", "round_to": 50.00}`).stdout
-      .starts_with("{booked} 1,300.00 from Utility, 1,450.50 from County\n")
+    expect run_one_job_funded_by(
+      half_in_hundreds + `, {"budget": "County", "round_to": 50.00}`
+    ).stdout.starts_with("{booked} 1,300.00 from Utility, 1,450.50 from County\n")
   })
 }
 
@@ -827,7 +830,7 @@ test "a bad `round_to` is a mistake in the plan" with scenarios {
   )
 
   with_tool(() => {
-    expect run_birch(then_county.replace("100.00", value)) == CommandResult {
+    expect run_one_job_funded_by(then_county.replace("100.00", value)) == CommandResult {
       exit_code: 1,
       stderr: "retrofit: plan.json: jobs[0].funding[0].round_to: {reason}\n",
     }
