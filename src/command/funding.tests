@@ -1,8 +1,8 @@
 // Jobs that several budgets pay for.
 import server/scenarios { CommandResult }
 import ./helpers {
-  job, run_after_undone_job, run_jobs_that_drain_budgets, run_plan, six_days, utility_first,
-  with_tool,
+  job, run_after_undone_job, run_jobs_that_drain_budgets, run_plan, six_days, three_days,
+  two_materials, utility_first, with_tool,
 }
 
 const shared_report: [u8] = embed "../../test/shared-calm.out"
@@ -96,6 +96,51 @@ test "funding that names a budget twice, or comes with a budget, is refused" wit
     expect run_after_undone_job(both) == CommandResult {
       exit_code: 1,
       stderr: "retrofit: plan.json: jobs[1]: must have either `budget` or `funding`, and not both\n",
+    }
+  })
+}
+
+test "a plain budget is refused in other words than funding with one entry" with scenarios {
+  with_tool(() => {
+    jobs = [
+      job("3 Birch Lane", "1000.01"),
+      job("7 Dale View", "1000.01", `{"budget": "County"}`),
+      job("9 Fern Court", "1000.00").replace(`"loft roll"`, `"draft strip": 0, "loft roll"`),
+      job("5 Hazel Row", "0.00").replace(`"loft roll": 10`, ""),
+    ]
+    expect run_plan(jobs, `"County": 1000.00`, two_materials, three_days) == CommandResult {
+      stdout: """
+        3 Birch Lane: undone, because the grant office refused
+          money      refused: only 1,000.00 from County left
+          materials  not asked for
+          installer  not asked for
+        7 Dale View: undone, because the grant office refused
+          money      refused: only 1,000.00 of 1,000.01 available: 1,000.00 from County
+          materials  not asked for
+          installer  not asked for
+        9 Fern Court: booked
+          money      holds 1,000.00 from County
+          materials  holds 0 draft strip, 10 loft roll
+          installer  holds Ana on 2027-02-01
+        5 Hazel Row: booked
+          money      holds 0.00 from County
+          materials  holds an empty order
+          installer  holds Ana on 2027-02-02
+
+        Budget            Supplied      Held  Left
+        County            1,000.00  1,000.00  0.00
+
+        Material          Supplied      Held  Left
+        loft roll               40        10    30
+        draft strip              5         0     5
+
+        Installer's days  Supplied      Held  Left
+        Ana                      3         2     1
+
+        Settled after 3.369s, with 2 jobs booked and 2 undone.
+        16 messages sent, 0 lost, 0 repeated. 0 crashes.
+
+        """,
     }
   })
 }

@@ -57,6 +57,9 @@ pub fn run_plan(
   run_command("plan.json {options}")
 }
 
+pub const two_materials = `"loft roll": 40, "draft strip": 5`
+pub const three_days = `"Ana": ["2027-02-01", "2027-02-02", "2027-02-03"]`
+
 pub const six_days = `"Ana": ["2027-02-01", "2027-02-03", "2027-02-05"], `
   + `"Ben": ["2027-02-01", "2027-02-02", "2027-02-04"]`
 

@@ -5,7 +5,7 @@ import ../network { Faults }
 import ../plan
 import ../report
 import ../simulation { Settings }
-import ./helpers { winter, with_tool }
+import ./helpers { job, run_plan, winter, with_tool }
 
 // What `--messages` prints for the example, with no command line in between.
 fn story(settings: Settings) -> Text {
@@ -87,11 +87,15 @@ test "a gap that would run the clock out is refused" with scenarios {
   with_tool(() => {
     expect run_command("winter --calm --tries 1 --gap 52560000h").stdout
       .contains("3 jobs booked and 3 undone.\n36 messages sent")
-    expect run_command("winter --calm --tries 1 --gap {each("52560001h", "200000000h")}")
-      == CommandResult {
-        exit_code: 2,
-        stderr: "retrofit: --gap is too long: the last job has to start within 30,000 years\n",
-      }
+
+    refused = CommandResult {
+      exit_code: 2,
+      stderr: "retrofit: --gap is too long: the last job has to start within 30,000 years\n",
+    }
+
+    expect run_command("winter --calm --tries 1 --gap {each("52560001h", "200000000h")}") == refused
+    two_jobs = [job("3 Birch Lane"), job("7 Dale View")]
+    expect run_plan(two_jobs, options: "--calm --gap 262800001h") == refused
   })
 }
 

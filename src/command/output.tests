@@ -1,6 +1,6 @@
 // The report and the history.
 import server/scenarios { CommandResult, run_command }
-import ./helpers { job, run_plan, with_tool }
+import ./helpers { job, run_plan, three_days, two_materials, with_tool }
 
 const calm_report: [u8] = embed "../../test/winter-calm.out"
 const overtaken_history: [u8] = embed "../../test/winter-birch.out"
@@ -17,6 +17,29 @@ test "the smallest and largest plans" with scenarios {
       .contains("Settled after 0s, with 0 jobs booked and 0 undone.")
     expect run_command("fortune --calm").stdout
       .starts_with("Manor: booked\n  money      holds 92,233,720,368,547,758.07 from All\n")
+  })
+}
+
+test "a plan with no jobs reports its supplies as untouched" with scenarios {
+  with_tool(() => {
+    expect run_plan([], stock: two_materials, calendars: three_days, options: "") == CommandResult {
+      stdout: """
+
+        Budget             Supplied  Held       Left
+        County            10,000.00  0.00  10,000.00
+
+        Material           Supplied  Held       Left
+        loft roll                40     0         40
+        draft strip               5     0          5
+
+        Installer's days   Supplied  Held       Left
+        Ana                       3     0          3
+
+        Settled after 0s, with 0 jobs booked and 0 undone.
+        0 messages sent, 0 lost, 0 repeated. 0 crashes.
+
+        """,
+    }
   })
 }
 

@@ -1,6 +1,8 @@
 // When the coordinator sends its orders.
 import server/scenarios { CommandResult }
-import ./helpers { job, run_plan, with_tool }
+import ./helpers { job, run_plan, three_days, two_materials, with_tool }
+
+const retries_history: [u8] = embed "../../test/retries.out"
 
 test "a run with no crash isn't paced" with scenarios {
   with_tool(() => {
@@ -46,5 +48,15 @@ test "a run with no crash isn't paced" with scenarios {
 
         """,
     }
+  })
+}
+
+test "by default a request is sent four times, and its cancellation until it's answered"
+    with scenarios {
+  with_tool(() => {
+    jobs = [job("3 Birch Lane")]
+    options = "--seed 4 --loss 100 --storm 20s --messages"
+    expect run_plan(jobs, stock: two_materials, calendars: three_days, options: options)
+      == CommandResult { stdout: retries_history.utf8_lossy() }
   })
 }

@@ -4,6 +4,7 @@ import ./helpers { job, run_plan, with_tool }
 
 const rounded_report: [u8] = embed "../../test/rounded-calm.out"
 const rounded_history: [u8] = embed "../../test/rounded-crashes.out"
+const late_request_history: [u8] = embed "../../test/rounded-late-request.out"
 
 const five_days = `"Ana": ["2027-02-01", "2027-02-02", "2027-02-03", "2027-02-04", "2027-02-05"]`
 const half_in_hundreds = `{"budget": "Utility", "percent": 50, "round_to": 100.00}`
@@ -75,6 +76,28 @@ test "a home that its budgets can cover isn't refused for the sake of rounding" 
   })
 }
 
+test "a share stays unrounded if the next budget's limit is a cent too low" with scenarios {
+  with_tool(() => {
+    enough = half_in_hundreds + `, {"budget": "County", "up_to": 1450.50, "round_to": 50.00}`
+    jobs = [
+      job("3 Birch Lane", "2750.50", enough),
+      job("7 Dale View", "2750.50", enough.replace("1450.50", "1450.49")),
+    ]
+    budgets = `"Utility": 5000.00, "County": 9000.00`
+    expect run_plan(jobs, budgets, calendars: five_days, options: "--calm --statement")
+      == CommandResult {
+        stdout: """
+          budget,home,amount,installer,date
+          Utility,3 Birch Lane,1300.00,Ana,2027-02-01
+          Utility,7 Dale View,1375.25,Ana,2027-02-02
+          County,3 Birch Lane,1450.50,Ana,2027-02-01
+          County,7 Dale View,1375.25,Ana,2027-02-02
+
+          """,
+      }
+  })
+}
+
 test "a refusal shows no rounding" with scenarios {
   with_tool(() => {
     jobs = [
@@ -125,6 +148,17 @@ test "an undone job gives back its rounded shares, through crashes" with scenari
     options = "--seed 38 --crash 10 --repeat 30 --gap 20s --history"
     expect run_plan(jobs, budgets, `"loft roll": 20`, five_days, options)
       == CommandResult { stdout: rounded_history.utf8_lossy() }
+  })
+}
+
+test "rounded shares come back when a cancellation overtakes the request for an installer"
+    with scenarios {
+  with_tool(() => {
+    jobs = [job("3 Birch Lane"), job("7 Dale View", "2750.50", then_county)]
+    budgets = `"County": 10000.00, "Utility": 2000.00`
+    options = `--seed 517 --tries 1 --late 20 --loss 0 --crash 8 --job "7 Dale View"`
+    expect run_plan(jobs, budgets, calendars: five_days, options: options)
+      == CommandResult { stdout: late_request_history.utf8_lossy() }
   })
 }
 
