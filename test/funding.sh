@@ -2,18 +2,11 @@
 # Runs 10,000 jobs that share three budgets, with and without rounding. Each share in the history is
 # worked out again from the rule, and the statement is set beside the history and the report.
 set -eu
+. "$(dirname "$0")/plans.sh"
 
 # The utility runs dry first, and then the others. There are installers' days for 5,000 jobs, but
 # none for every fifth job, so money keeps coming back.
 awk 'BEGIN {
-  printf "{\"budgets\": {\"County\": 6000000, \"Parish\": 2000000, \"Utility\": 3000000}, "
-  printf "\"stock\": {}, \"calendars\": {"
-  for (crew = 0; crew < 200; crew++) {
-    printf "%s\"Crew %d\": [", crew ? "," : "", crew
-    for (day = 1; day <= 25; day++) printf "%s\"2027-03-%02d\"", (day > 1 ? "," : ""), day
-    printf "]"
-  }
-  printf "}, \"jobs\": ["
   for (job = 0; job < 10000; job++) {
     printf "%s{\"home\": \"Home %d\", \"materials\": {}, ", job ? "," : "", job
     printf "\"cost\": %.2f, ", (100000 + job * 7919 % 400000) / 100
@@ -21,8 +14,7 @@ awk 'BEGIN {
     printf "{\"budget\": \"Parish\", \"percent\": 17}, {\"budget\": \"County\"}], "
     printf "\"earliest\": \"2027-03-%s\", \"latest\": \"2027-03-31\"}", job % 5 ? "01" : "31"
   }
-  print "]}"
-}' > plain.json
+}' | with_supplies '"County": 6000000, "Parish": 2000000, "Utility": 3000000' '' 5000 > plain.json
 
 # The utility pays in hundreds, and the parish in fifties. The county can't take on what they leave
 # of a large job, so some shares have to stay unrounded.

@@ -2,28 +2,20 @@
 # Runs 10,000 jobs on four networks. Each history is audited line by line and set beside its report,
 # and each run has to show that it met the faults that it's here for.
 set -eu
+. "$(dirname "$0")/plans.sh"
 
 # There's money for 7,000 jobs, stock for 6,000 and installers' days for 5,000.
-awk 'BEGIN {
-  printf "{\"budgets\": {\"County\": 7000000}, \"stock\": {\"roll\": 60000}, \"calendars\": {"
-  for (crew = 0; crew < 200; crew++) {
-    printf "%s\"Crew %d\": [", crew ? "," : "", crew
-    for (day = 1; day <= 25; day++) printf "%s\"2027-03-%02d\"", (day > 1 ? "," : ""), day
-    printf "]"
-  }
-  printf "}, \"jobs\": ["
-  for (job = 0; job < 10000; job++) {
-    printf "%s{\"home\": \"Home %d\", \"budget\": \"County\", \"cost\": 1000, ", job ? "," : "", job
-    printf "\"materials\": {\"roll\": 10}, \"earliest\": \"2027-03-01\", \"latest\": \"2027-03-31\"}"
-  }
-  print "]}"
-}' > plan.json
+job_count=10000
+equal_jobs $job_count | with_supplies '"County": 7000000' '"roll": 60000' 5000 > plan.json
 
-# audit STORM_END MINIMUMS OPTIONS...
-# STORM_END is in seconds. MINIMUMS are name=number pairs, for what's counted before that time.
+# audit GAP STORM MINIMUMS OPTIONS...
+# GAP and STORM are those options, in seconds. MINIMUMS are name=number pairs, for what's counted
+# before the storm ends, which is STORM after the last job starts.
 audit() {
-  storm_end=$1 minimums=$2
-  shift 2
+  gap=$1 storm=$2 minimums=$3
+  shift 3
+  storm_end=$((gap * (job_count - 1) + storm))
+  set -- --gap "${gap}s" --storm "${storm}s" "$@"
   echo "$*"
   "$PROGRAM" plan.json "$@" --messages > out
   sed 's/,//g; s/grant office/office/' out | awk -v storm_end="$storm_end" -v minimums="$minimums" '
@@ -91,15 +83,15 @@ undoing="booked=2000 undone=2000 refusals=500 early_cancellations=500 late_reque
 office_releases=1000 depot_releases=1000 scheduler_releases=200"
 
 # Jobs arrive slowly enough for the coordinator to keep up, so they finish among the crashes.
-audit 20058 "finished=9900 $undoing unsent_answers=100 late_requests_after_a_crash=30" \
-  --gap 2s --storm 1m --late 18 --loss 5 --crash 1 --downtime 1s --tries 2
+audit 2 60 "finished=9900 $undoing unsent_answers=100 late_requests_after_a_crash=30" \
+  --late 18 --loss 5 --crash 1 --downtime 1s --tries 2
 
 # All the jobs compete at once, and finish while messages are still being lost and held up.
-audit 600 "finished=10000 $undoing" --gap 0s --storm 10m --late 30 --crash 0 --tries 2
+audit 0 600 "finished=10000 $undoing" --late 30 --crash 0 --tries 2
 
 # The default options. Undoing half of the jobs takes more messages than test/season.sh needs, so the
 # coordinator falls behind near the end.
-audit 10059 "finished=7000" --gap 1s
+audit 1 60 "finished=7000"
 
 # The storm is too short for so many jobs, so nearly all are a backlog that has to clear after it.
-audit 60 "" --gap 0s
+audit 0 60 ""

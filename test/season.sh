@@ -1,25 +1,13 @@
 #!/bin/sh
 # With the default options, nine jobs in ten of a season have to finish before the storm ends.
 set -eu
+. "$(dirname "$0")/plans.sh"
 
 # season JOBS SEEDS
 season() {
   # There's just enough money, stock and days for all.
-  awk -v jobs="$1" 'BEGIN {
-    printf "{\"budgets\": {\"County\": %d}, \"stock\": {\"roll\": %d}, ", 1000 * jobs, 10 * jobs
-    printf "\"calendars\": {"
-    for (crew = 0; crew < jobs / 25; crew++) {
-      printf "%s\"Crew %d\": [", crew ? "," : "", crew
-      for (day = 1; day <= 25; day++) printf "%s\"2027-03-%02d\"", (day > 1 ? "," : ""), day
-      printf "]"
-    }
-    printf "}, \"jobs\": ["
-    for (job = 0; job < jobs; job++) {
-      printf "%s{\"home\": \"Home %d\", \"budget\": \"County\", \"cost\": 1000, ", job ? "," : "", job
-      printf "\"materials\": {\"roll\": 10}, \"earliest\": \"2027-03-01\", \"latest\": \"2027-03-31\"}"
-    }
-    print "]}"
-  }' > plan.json
+  equal_jobs "$1" |
+    with_supplies "\"County\": $((1000 * $1))" "\"roll\": $((10 * $1))" "$1" > plan.json
 
   for seed in $(seq "$2"); do "$PROGRAM" plan.json --history --seed "$seed"; done > out
 
