@@ -328,6 +328,6 @@ Nothing in this section is proved. It's tried on examples and on generated plans
   sending, or after both. It assumes that a save is all or nothing, and that messages aren't
   garbled.
 
-A module's tests are beside it. Those in src/command run the whole command on a simulated machine,
+Most tests are beside the code. Those in src/command run the whole command on a simulated machine,
 and the scripts in test/ run the built program. To check a change, run `stet prove --thorough` and
 then `stet test --thorough --scripts`.

@@ -1,7 +1,8 @@
 // The rules on the names of homes, installers, budgets and materials.
 import unicode
 
-// Names are printed in the history, where a line break could pass for another event.
+// Names are printed in the history, where a line break could pass for another event. A `where`
+// has a fixed message, so `mistake.from_json` adds which character it was.
 pub type Name = Text
   where not is_blank(it), "must be one line of text, and not blank",
     first_unprintable(it) is none, "has an unprintable character"

@@ -4,8 +4,7 @@ import ./protocol { Amount, Answer, Bundle, Item, JobId, Need, Order, meets }
 import ./shares { are_paid_in_turn, available, pay_their_most, share_out }
 
 // Why a request was refused, with one case for each kind of Need. So money has two: `too_little`
-// for a plain `budget`, and `shares_short` for `funding`. Their wording differs, and has to stay
-// so.
+// for a plain `budget`, and `shares_short` for `funding`. Each has to keep its own wording.
 pub type Shortage =
   | too_little(item: Item, left: Amount)
   | shares_short(cost: Amount, shares: Box<Bundle>)  // Unboxed, it would make every event larger.
